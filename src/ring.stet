@@ -1,0 +1,58 @@
+// A ring with all of its mappings, as a plain value.
+import json { Json }
+import ./layout { Name, Slot }
+
+// East goes from each node to the next in the ring's list, and west to the one before.
+pub type Direction = east | west
+
+pub type Kind = add | drop | through
+
+pub type Circuit = Text where is_circuit(it), "must be 1 to 100 bytes, with no control characters"
+
+fn is_circuit(text: Str) -> Bool {
+  1 <= text.size <= 100 and text.bytes.all(byte => byte >= ' ' and byte != 0x7f)
+}
+
+// What one node does with one circuit. It receives on `in_slot` of the span behind it, and sends on
+// `out_slot` of the span ahead.
+pub data Mapping is Json {
+  kind: Kind,
+  circuit: Circuit,
+  direction: Direction,
+  in_slot: Slot? = none,
+  out_slot: Slot? = none,
+}
+  where (in_slot is none) == (kind is :add) and (out_slot is none) == (kind is :drop),
+    "an add has only an out_slot, a drop only an in_slot, and a through has both"
+
+// The mappings are in the order that they were pushed. They're shared with the store's row, so a
+// Ring is cheap to build and to hold.
+pub data Node is Json { name: Name, mappings: Frozen<List<Mapping>> }
+
+// A mapping, and the node that has it.
+pub data Placed is Json { node: Name, mapping: Mapping }
+
+pub data Ring { slots: Slot, nodes: List<Node> }
+
+// The position of the node that node `at` sends to.
+pub fn Ring.ahead(self, at: Size, direction: Direction) -> Size {
+  require at < @nodes.size
+
+  match direction {
+    :east => if at + 1 == @nodes.size { 0 } else { at + 1 }
+    :west => if at == 0 { @nodes.size - 1 } else { at - 1 }
+  }
+}
+
+// The position of the node that node `at` receives from.
+pub fn Ring.behind(self, at: Size, direction: Direction) -> Size {
+  require at < @nodes.size
+
+  @ahead(at, if direction is :east { :west } else { :east })
+}
+
+pub fn Ring.placed(self, at: Size, mapping: Mapping) -> Placed {
+  require at < @nodes.size
+
+  Placed { node: @nodes[at].name, mapping }
+}
