@@ -23,3 +23,31 @@ pub fn ring_of(maps: [List<Mapping>]) -> Ring {
 
   Ring { slots: 9, nodes }
 }
+
+pub type Few = Int where 0 <= it <= 3
+
+// A circuit, or the end of one, that crosses a span for each of `slots`.
+pub data Run { circuit: Few, direction: Direction, start: Few, slots: List<Few>, is_added: Bool }
+
+// Lays the runs over `size` nodes, without looking for clashes or loops.
+pub fn lay(size: Size, runs: [Run]) -> List<List<Mapping>> {
+  var maps = List.filled(size, List<Mapping>())
+  for run in runs {
+    (circuit, direction) = ("c{run.circuit}", run.direction)
+    var at = run.start % size, in_slot: Slot? = none
+    for slot in run.slots.first_items(size) {
+      if in_slot is some(received) {
+        maps[at].push(through(circuit, direction, received, slot + 1))
+      } else if run.is_added {
+        maps[at].push(add(circuit, direction, slot + 1))
+      }
+
+      in_slot = slot + 1
+      at = (at + if direction is :east { 1 } else { size - 1 }) % size
+    }
+
+    if in_slot is some(received) { maps[at].push(drop(circuit, direction, received)) }
+  }
+
+  maps
+}

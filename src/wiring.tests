@@ -1,4 +1,4 @@
-import ./samples { add, drop, ring_of, through }
+import ./samples { Few, Run, add, drop, lay, ring_of, through }
 
 // The problem and the node that it's reported at, or "sound".
 fn verdict(maps: [List<Mapping>]) -> Text {
@@ -63,4 +63,76 @@ test "nothing comes back to a node, whether or not it was added" {
   expect verdict([[pass], [pass], [pass]]) == "loops at a"
   expect verdict([[pass], [add("x", :east, 1), drop("x", :east, 1)], [pass]]) == "loops at b"
   expect verdict([[pass], [through("x", :east, 2, 1), drop("x", :east, 1)], [pass]]) == "loops at b"
+}
+
+// The rules in the spec's words, checked slowly. It shares nothing with `check`.
+fn model_accepts(maps: [List<Mapping>], slots: Int) -> Bool {
+  everything = maps.flat_map(mappings => copy mappings)
+  for at, mappings in maps {
+    for mapping in mappings {
+      same_way = mappings.filter(other => other.direction == mapping.direction)
+      if mapping.in_slot is some(slot) {
+        if slot > slots or same_way.count(other => other.in_slot == slot) > 1 { return false }
+      }
+
+      if mapping.out_slot is some(slot) {
+        if slot > slots or same_way.count(other => other.out_slot == slot) > 1 { return false }
+      }
+
+      adds = everything.count(other => other.kind is :add and other.circuit == mapping.circuit)
+      if adds > 1 or not model_arrives(maps, [at], mapping) { return false }
+    }
+  }
+
+  true
+}
+
+fn model_arrives(maps: [List<Mapping>], visited: [Int], mapping: Mapping) -> Bool {
+  if mapping.kind is :drop { return true }
+  step = if mapping.direction is :east { 1 } else { -1 }
+  next = (visited[visited.size - 1] + step).floor_mod(maps.size)
+  not visited.has(next) and maps[next].any(other => {
+    other.direction == mapping.direction
+      and other.in_slot == mapping.out_slot
+      and other.circuit == mapping.circuit
+      and model_arrives(maps, visited + [next], other)
+  })
+}
+
+test "agrees with the model on circuits that are laid at random" (extra: Few, runs: List<Run>) {
+  for count in 0..=min(runs.size, 5) {
+    maps = lay(2 + extra, runs[..count])
+    expect (verdict(maps) == "sound") == model_accepts(maps, 9)
+  }
+}
+
+// Every mapping of two circuits over two slots, in one direction.
+fn small_mappings(direction: Direction) -> List<Mapping> {
+  var all = List<Mapping>()
+  for circuit in ["x", "y"] {
+    for slot in 1..=2 {
+      all.extend([add(circuit, direction, slot), drop(circuit, direction, slot)])
+      for out_slot in 1..=2 { all.push(through(circuit, direction, slot, out_slot)) }
+    }
+  }
+
+  all
+}
+
+test "agrees with the model on every ring of three nodes, where one has up to two mappings" {
+  set_time_limit(120s)
+  all = small_mappings(each(Direction.all))
+  crowded = each(0..3)
+  singles: List<List<Mapping>> = [List<Mapping>()] + all.map(mapping => List.filled(1, mapping))
+  for a in singles {
+    for b in singles {
+      for c in singles {
+        for extra in singles {
+          var maps: List<List<Mapping>> = [a, b, c]
+          maps[crowded].extend(extra)
+          expect (verdict(maps) == "sound") == model_accepts(maps, 9)
+        }
+      }
+    }
+  }
 }
