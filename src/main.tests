@@ -1,5 +1,9 @@
 // These tests run the real server on a simulated network, disk and clock.
-import server/scenarios { TestClient, anonymous, as_user, kill, start }
+import json
+import tasks
+import server/scenarios { Reply, TestClient, anonymous, as_user, kill, start }
+import ./ring { Mapping }
+import ./samples { add, drop, through }
 
 with scenarios
 
@@ -39,5 +43,136 @@ test "a ring needs a plain name, two different nodes and a slot" {
     )
 
     expect log_in("root").post("/rings", body).status() == 400
+  })
+}
+
+// Creates the ring "metro", and returns the admin.
+fn set_up_metro() -> TestClient {
+  admin = log_in("root")
+  expect admin.post("/rings", metro).status() == 201
+  admin
+}
+
+fn map_of(mappings: List<Mapping>) -> Text { json.object().put("mappings", mappings).finish() }
+
+fn push(client: TestClient, node: Str, mappings: List<Mapping>) -> Reply {
+  client.put("/rings/metro/nodes/{node}", map_of(mappings))
+}
+
+fn maps_of(maps: [(Str, List<Mapping>)]) -> Text {
+  nodes = maps.map(((name, mappings)) => {
+    json.object().put("name", name).put("mappings", mappings).finish()
+  })
+
+  `{"nodes":[` + nodes.join(",") + "]}"
+}
+
+fn push_all(client: TestClient, maps: [(Str, List<Mapping>)]) -> Reply {
+  client.patch("/rings/metro/nodes", maps_of(maps))
+}
+
+fn stored_maps(client: TestClient) -> List<Text> {
+  ["a", "b", "c", "d"].map(node => client.get("/rings/metro/nodes/{node}").body)
+}
+
+// The maps for a circuit that goes east from a to c, and leaves b on `slot`.
+fn a_to_c(circuit: Str, slot: Int) -> List<(Str, List<Mapping>)> {
+  [
+    ("a", [add(circuit, :east, 1)]),
+    ("b", [through(circuit, :east, 1, slot)]),
+    ("c", [drop(circuit, :east, slot)]),
+  ]
+}
+
+test "a circuit is built from its drop, and taken down from its add" {
+  with_server(() => {
+    admin = set_up_metro()
+    expect push(admin, "a", [add("x", :east, 1)]).text_at("error") == "not_expected"
+    for (node, mappings) in a_to_c("x", 7).reversed() {
+      expect push(admin, node, mappings).status() == 204
+    }
+
+    expect admin.get("/rings/metro/nodes/b").body
+      == `{"mappings":[{"kind":"through","circuit":"x","direction":"east","in_slot":1,"out_slot":7}]}`
+
+    expect push(admin, "c", []).text_at("error") == "not_expected"
+    for node in ["a", "b", "c"] { expect push(admin, node, []).status() == 204 }
+    expect stored_maps(admin) == List.filled(4, map_of([]))
+  })
+}
+
+test "a live circuit moves to another slot, one node at a time" {
+  with_server(() => {
+    admin = set_up_metro()
+    expect push_all(admin, a_to_c("x", 7)).status() == 204
+    expect push(admin, "c", [drop("x", :east, 7), drop("x", :east, 8)]).status() == 204
+    expect push(admin, "b", [through("x", :east, 1, 8)]).status() == 204
+    expect push(admin, "c", [drop("x", :east, 8)]).status() == 204
+  })
+}
+
+test "a misconnected push is refused whole, and says why" {
+  with_server(() => {
+    admin = set_up_metro()
+    expect push_all(admin, a_to_c("x", 7)).status() == 204
+    before = stored_maps(admin)
+
+    refused = push_all(admin, [("d", [drop("fine", :west, 2)]), ("c", [drop("y", :east, 7)])])
+    expect refused.status() == 409 and refused.text_at("error") == "misconnected"
+    expect refused.text_at("at.node") == "b" and refused.int_at("at.mapping.out_slot") == 7
+    expect refused.text_at("other.node") == "c" and refused.text_at("other.mapping.circuit") == "y"
+
+    expect push_all(admin, [("d", [drop("fine", :west, 2)]), ("e", [])]).status() == 404
+    expect push_all(admin, [("d", [drop("fine", :west, 2)]), ("d", [])]).status() == 400
+    expect push(admin, "d", [drop("y", :east, 64)]).text_at("error") == "no_such_slot"
+    expect admin.put("/rings/other/nodes/a", map_of([])).status() == 404
+    expect stored_maps(admin) == before
+  })
+}
+
+test "a malformed mapping is refused" {
+  with_server(() => {
+    admin = set_up_metro()
+    for fields in [
+      `"kind":"drop","circuit":"x","direction":"east"`,
+      `"kind":"drop","circuit":"x","direction":"east","in_slot":1,"out_slot":1`,
+      `"kind":"add","circuit":"x","direction":"east","in_slot":1,"out_slot":1`,
+      `"kind":"through","circuit":"x","direction":"east","in_slot":1`,
+      `"kind":"drop","circuit":"x","direction":"east","in_slot":0`,
+      `"kind":"drop","circuit":"x","direction":"north","in_slot":1`,
+      `"kind":"drop","circuit":"","direction":"east","in_slot":1`,
+      `"kind":"drop","circuit":"a\nb","direction":"east","in_slot":1`,
+    ] {
+      expect admin.put("/rings/metro/nodes/a", `{"mappings":[{` + fields + "}]}").status() == 400
+    }
+
+    // A script that sends an empty object mustn't wipe the node.
+    expect admin.put("/rings/metro/nodes/a", "\{}").status() == 400
+  })
+}
+
+test "of two pushes at once that each fit alone, only one is accepted" {
+  with_server(() => {
+    admin = set_up_metro()
+    expect push(admin, "b", [drop("x", :east, 1)]).status() == 204
+    pushes: List<(Str, List<Mapping>)> = [("a", [add("x", :east, 1)]), ("b", [drop("y", :east, 1)])]
+    statuses = simulate(only: [], () => {
+      tasks.map_index(2, i => push(admin, pushes[i].0, pushes[i].1).status())
+    })
+
+    expect statuses.sorted() == [204, 409]
+  })
+}
+
+test "whatever fails, a push is kept whole or not at all, and is kept if it was acknowledged" {
+  with_server(() => {
+    admin = set_up_metro()
+    expect push_all(admin, a_to_c("x", 7)).status() == 204
+    before = stored_maps(admin)
+    after = a_to_c("y", 8).map(((_, mappings)) => map_of(mappings)) + [map_of([])]
+
+    reply = simulate(() => push_all(admin, a_to_c("y", 8)))
+    stored = stored_maps(admin)
+    expect stored == after or (stored == before and reply.end is not :status(204))
   })
 }

@@ -1,17 +1,44 @@
 // The stored data. Each change is synced to a log on disk before its response is sent.
+//
+// Only this module can edit the tables, so every map goes through `State.push`.
 import error
 import server/saved_state { Tx }
 import server/store
 import ./layout { Layout, Name }
+import ./ring { Mapping, Node, Ring }
+import ./wiring
+
+// Every push checks the whole ring while other writers wait, and this quota keeps that short.
+pub const max_mappings_per_ring = 1_000_000
 
 // `version` is new after every change, and is never used again, even by a ring of the same name.
 pub data Head { layout: Layout, version: Text }
 
-pub type State { pub readonly heads: store.Table<Text, Head> = store.Table() }
+// A row for each node, so that a push writes only the nodes that it names.
+data NodeMap { mappings: Frozen<List<Mapping>> }
+
+pub type State {
+  pub readonly heads: store.Table<Text, Head> = store.Table(),
+  maps: store.Table<(Text, Text), NodeMap> = store.Table(),  // by ring and node
+}
 
 pub State is store.Tables { may edit }
 
 pub const database = saved_state.Database<State>.new()
+
+pub fn State.head(self, name: Str) -> Head {
+  @heads.get(name) else fail error.not_found("there's no such ring")
+}
+
+// A node that nothing has been pushed to has no row, and no mappings.
+pub fn State.ring(self, name: Str) -> Ring {
+  layout = @head(name).layout
+  nodes = layout.nodes.map(node => {
+    Node { name: node, mappings: @maps.get((name, node))?.mappings else Frozen.of(List<Mapping>()) }
+  })
+
+  Ring { slots: layout.slots, nodes }
+}
 
 pub fn State.create_ring(edit self, name: Name, layout: Layout, version: Str) {
   if @heads.has(name) {
@@ -21,16 +48,43 @@ pub fn State.create_ring(edit self, name: Name, layout: Layout, version: Str) {
   @heads.insert(name, Head { layout, version })
 }
 
+// Replaces the maps of `nodes`, all or none. Fails with a wiring.Fault if they don't fit.
+pub fn State.push(edit self, name: Str, nodes: [Node], version: Str) {
+  layout = @head(name).layout
+  var draft = copy self
+  draft.heads.put(name, Head { layout, version })
+  for node in nodes {
+    if not layout.nodes.has(node.name) { fail error.not_found("the ring has no such node") }
+    draft.maps.put((name, node.name), NodeMap { mappings: node.mappings })
+  }
+
+  ring = draft.ring(name)
+  if ring.nodes.sum(node => node.mappings.size) > max_mappings_per_ring {
+    fail error.conflict("a ring holds at most {max_mappings_per_ring} mappings", code: "ring_full")
+  }
+
+  wiring.check(ring)
+  self = draft
+}
+
 pub State is saved_state.Stored {
   keeps_members = true
 
   fn rules(before: State, after: State, edit tx: Tx) {
-    State { heads } = after
+    State { heads, maps } = after
 
+    // The maps were checked against this layout.
     same_layout = heads.all_changes(before.heads, (_, old_head, new_head) => {
       old_head is none or new_head is none or old_head?.layout == new_head?.layout
     })
 
     tx.guard_rule("a ring keeps its nodes and slots", same_layout)
+
+    // Otherwise a client would be told that its old export is still good.
+    new_version = maps.all_changes(before.maps, ((name, _), _, _) => {
+      heads.get(name)?.version != before.heads.get(name)?.version
+    })
+
+    tx.guard_rule("a ring's version changes with its maps", new_version)
   }
 }

@@ -1,5 +1,4 @@
 // Checks that a ring's maps fit together.
-import json { Json }
 import ./layout { Slot }
 import ./ring { Direction, Mapping, Placed, Ring }
 
@@ -14,7 +13,7 @@ pub table Problem | message: Str {
 }
 
 // `at` is the mapping that has the problem, and `other` is the one that it clashes with.
-pub data Fault is Json { problem: Problem, at: Placed, other: Placed? = none }
+pub data Fault { problem: Problem, at: Placed, other: Placed? = none }
 
 // The slots that one node uses, each with the position of its mapping.
 type SlotsInUse { received: Map<(Direction, Slot), Size>, sent: Map<(Direction, Slot), Size> }
