@@ -13,11 +13,13 @@ import ./accounts
 import ./maps
 import ./rings
 import ./state { database }
+import ./traces
 
 fn add_routes(edit router: http.Router<Text>) {
   accounts.add_routes(edit router)
   rings.add_routes(edit router)
   maps.add_routes(edit router)
+  traces.add_routes(edit router)
   router.health("/healthz", () => true)
 }
 

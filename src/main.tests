@@ -176,3 +176,32 @@ test "whatever fails, a push is kept whole or not at all, and is kept if it was 
     expect stored == after or (stored == before and reply.end is not :status(204))
   })
 }
+
+test "a circuit is traced as JSON and as CSV" {
+  with_server(() => {
+    admin = set_up_metro()
+    expect push_all(admin, a_to_c("101/T1 Köln", 7)).status() == 204
+
+    query = "circuit=101%2FT1%20K%C3%B6ln"
+    expect admin.get("/rings/metro/trace?{query}").body
+      == `{"circuit":"101/T1 Köln","direction":"east","added_at":"a","dropped_at":"c",`
+        + `"hops":[{"from":"a","to":"b","slot":1},{"from":"b","to":"c","slot":7}]}`
+
+    sheet = admin.get("/rings/metro/trace.csv?{query}")
+    expect sheet.header("content-disposition").contains("metro-trace.csv")
+    expect sheet.body
+      == "\u{feff}circuit,direction,hop,from,to,slot\r\n"
+        + "101/T1 Köln,east,1,a,b,1\r\n"
+        + "101/T1 Köln,east,2,b,c,7\r\n"
+  })
+}
+
+test "a circuit has no trace until it's added" {
+  with_server(() => {
+    admin = set_up_metro()
+    expect push_all(admin, a_to_c("x", 7)[1..]).status() == 204
+    expect admin.get("/rings/metro/trace?circuit=x").status() == 404
+    expect admin.get("/rings/other/trace.csv?circuit=x").status() == 404
+    expect admin.get("/rings/metro/trace").status() == 400
+  })
+}

@@ -29,6 +29,11 @@ pub data Mapping is Json {
 // Ring is cheap to build and to hold.
 pub data Node is Json { name: Name, mappings: Frozen<List<Mapping>> }
 
+// The mapping that expects `slot`, if there is one.
+pub fn Node.receiver(self, direction: Direction, slot: Slot) -> read Mapping? {
+  @mappings.first_where(mapping => mapping.direction == direction and mapping.in_slot == slot)
+}
+
 // A mapping, and the node that has it.
 pub data Placed is Json { node: Name, mapping: Mapping }
 
