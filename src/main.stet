@@ -4,12 +4,14 @@ import cores
 import settings
 import system
 import server/auth
+import server/compression
 import server/config
 import server/http
 import server/members
 import server/saved_state
 import ./access { Role }
 import ./accounts
+import ./exports
 import ./maps
 import ./rings
 import ./state { database }
@@ -20,6 +22,7 @@ fn add_routes(edit router: http.Router<Text>) {
   rings.add_routes(edit router)
   maps.add_routes(edit router)
   traces.add_routes(edit router)
+  exports.add_routes(edit router)
   router.health("/healthz", () => true)
 }
 
@@ -46,6 +49,7 @@ fn main() {
         http.coded_errors,
         add_routes,
         store: database.upkeep(),
+        order: compression.Gzipped(),
       )
     })
   }

@@ -1,4 +1,6 @@
 // These tests run the real server on a simulated network, disk and clock.
+import csv
+import gzip
 import json
 import tasks
 import server/scenarios { Reply, TestClient, anonymous, as_user, kill, start }
@@ -203,5 +205,92 @@ test "a circuit has no trace until it's added" {
     expect admin.get("/rings/metro/trace?circuit=x").status() == 404
     expect admin.get("/rings/other/trace.csv?circuit=x").status() == 404
     expect admin.get("/rings/metro/trace").status() == 400
+  })
+}
+
+test "an export has every node in order, as JSON and as CSV" {
+  with_server(() => {
+    admin = set_up_metro()
+    maps = a_to_c("x", 7) + [("d", [])]
+    expect push_all(admin, maps).status() == 204
+    expect admin.get("/rings/metro/export").body
+      == `{"name":"metro","slots":63,` + maps_of(maps)[1..]
+
+    expect push(admin, "d", [drop("y", :west, 63)]).status() == 204
+    sheet = admin.get("/rings/metro/export.csv")
+    expect sheet.header("content-type") == "text/csv; charset=utf-8"
+    expect sheet.header("content-disposition").contains("metro.csv")
+    expect sheet.body
+      == "\u{feff}node,kind,circuit,direction,from,in_slot,to,out_slot\r\n"
+        + "a,add,x,east,,,b,1\r\n"
+        + "b,through,x,east,a,1,c,7\r\n"
+        + "c,drop,x,east,b,7,,\r\n"
+        + "d,drop,y,west,a,63,,\r\n"
+
+    expect admin.get("/rings/other/export").status() == 404
+  })
+}
+
+test "a spreadsheet neither runs nor converts a circuit's name" {
+  with_server(() => {
+    admin = set_up_metro()
+    (circuit, cell) = each(("=1+1", "'=1+1"), ("007", "'007"), (`a,"b"`, `a,"b"`))
+    expect push_all(admin, a_to_c(circuit, 7)).status() == 204
+    expect csv.rows(admin.get("/rings/metro/export.csv").body, ',')[1][2] == cell
+
+    trace = admin.get("/rings/metro/trace.csv?circuit={circuit.percent_encode()}")
+    expect csv.rows(trace.body, ',')[1][0] == cell
+  })
+}
+
+test "exports and long traces are compressed for a client that asks" {
+  with_server(() => {
+    admin = log_in("root")
+    names = List.filled_by(60, at => "node-number-{at}")
+    ring = json.object().put("name", "metro").put("nodes", names).put("slots", 63).finish()
+    expect admin.post("/rings", ring).status() == 201
+
+    var maps: List<(Str, List<Mapping>)> = [(names[0], [add("x", :east, 1)])]
+    for at in 1..59 { maps.push((names[at], [through("x", :east, at, at + 1)])) }
+    maps.push((names[59], [drop("x", :east, 59)]))
+    expect push_all(admin, maps).status() == 204
+
+    for path in ["export", "export.csv", "trace?circuit=x", "trace.csv?circuit=x"] {
+      plain = admin.get("/rings/metro/{path}").bytes()
+      packed = admin.with_header("accept-encoding", "gzip").get("/rings/metro/{path}")
+      expect packed.header("content-encoding") == "gzip" and packed.bytes().size < plain.size / 2
+      expect gzip.decompress(packed.bytes(), plain.size, :gzip) == plain
+    }
+  })
+}
+
+test "an export isn't sent again until the ring changes" {
+  with_server(() => {
+    admin = set_up_metro()
+    path = each("/rings/metro/export", "/rings/metro/export.csv")
+    holder = admin.with_header("if-none-match", admin.get(path).header("etag"))
+    expect holder.get(path).status() == 304
+
+    expect push(admin, "a", [add("x", :east, 1)]).status() == 409
+    expect holder.get(path).status() == 304
+
+    expect push(admin, "b", [drop("x", :east, 1)]).status() == 204
+    expect holder.get(path).status() == 200
+  })
+}
+
+test "an export during a push shows the ring before it or after it" {
+  with_server(() => {
+    admin = set_up_metro()
+    expect push_all(admin, a_to_c("x", 7)).status() == 204
+    before = admin.get("/rings/metro/export")
+    replies = simulate(only: [], () => tasks.map_index(2, i => {
+      if i == 0 { push_all(admin, a_to_c("y", 8)) } else { admin.get("/rings/metro/export") }
+    }))
+
+    during = replies[1]
+    expect [before, admin.get("/rings/metro/export")].any(whole => {
+      whole.body == during.body and whole.header("etag") == during.header("etag")
+    })
   })
 }
