@@ -294,3 +294,33 @@ test "an export during a push shows the ring before it or after it" {
     })
   })
 }
+
+test "rings are listed in pages" {
+  with_server(() => {
+    admin = set_up_metro()
+    expect admin.get("/rings").body == `{"rings":[` + metro + "]}"
+    for number in 0..100 {
+      _ = admin.post("/rings", metro.replace("metro", "access-{number}"))
+    }
+
+    first = admin.get("/rings")
+    expect first.int_at("rings.size") == 100
+    expect admin.get("/rings?from={first.text_at("next")}").body == `{"rings":[` + metro + "]}"
+  })
+}
+
+test "only an empty ring is deleted, and a new one of its name starts afresh" {
+  with_server(() => {
+    admin = set_up_metro()
+    holder = admin.with_header("if-none-match", admin.get("/rings/metro/export").header("etag"))
+    expect push(admin, "b", [drop("x", :east, 1)]).status() == 204
+    expect admin.delete("/rings/metro").text_at("error") == "not_empty"
+
+    expect push(admin, "b", []).status() == 204
+    expect admin.delete("/rings/metro").status() == 204
+    expect admin.delete("/rings/metro").status() == 404
+
+    expect admin.post("/rings", metro.replace("63", "12")).status() == 201
+    expect holder.get("/rings/metro/export").int_at("slots") == 12
+  })
+}

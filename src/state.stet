@@ -48,6 +48,16 @@ pub fn State.create_ring(edit self, name: Name, layout: Layout, version: Str) {
   @heads.insert(name, Head { layout, version })
 }
 
+// A ring has to be emptied first, so that one slip can't lose its maps.
+pub fn State.delete_ring(edit self, name: Str) {
+  if @ring(name).nodes.any(node => not node.mappings.is_empty()) {
+    fail error.conflict("the ring still has mappings", code: "not_empty")
+  }
+
+  @heads.remove(name)
+  _ = @maps.remove_range(:under(name))
+}
+
 // Replaces the maps of `nodes`, all or none. Fails with a wiring.Fault if they don't fit.
 pub fn State.push(edit self, name: Str, nodes: [Node], version: Str) {
   layout = @head(name).layout
