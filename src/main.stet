@@ -13,12 +13,14 @@ import ./access { Role }
 import ./accounts
 import ./exports
 import ./maps
+import ./people
 import ./rings
 import ./state { database }
 import ./traces
 
 fn add_routes(edit router: http.Router<Text>) {
   accounts.add_routes(edit router)
+  people.add_routes(edit router)
   rings.add_routes(edit router)
   maps.add_routes(edit router)
   traces.add_routes(edit router)

@@ -324,3 +324,72 @@ test "only an empty ring is deleted, and a new one of its name starts afresh" {
     expect holder.get("/rings/metro/export").int_at("slots") == 12
   })
 }
+
+// Returns the new person, signed in, and their id.
+fn hire(admin: TestClient, name: Str, role: Str) -> (TestClient, Text) {
+  person = json.object().put("name", name).put("password", "{name} password").put("role", role)
+  id = admin.post("/people", person.finish()).text_at("id")
+  (log_in(name), id)
+}
+
+test "engineers push maps, planners also set up rings, and admins also manage people" {
+  with_server(() => {
+    admin = log_in("root")
+    ((engineer, engineer_id), (planner, _)) =
+      (hire(admin, "eve", "engineer"), hire(admin, "pat", "planner"))
+    expect engineer.post("/rings", metro).status() == 403
+    expect planner.post("/rings", metro).status() == 201
+    expect engineer.delete("/rings/metro").status() == 403
+
+    expect push_all(engineer, a_to_c("x", 7)).status() == 204
+    expect engineer.get("/rings/metro/export").status() == 200
+
+    expect planner.get("/people").status() == 403
+    expect planner.delete("/people/{engineer_id}").status() == 403
+    expect planner.post("/people", `{"name":"al","password":"al password","role":"admin"}`).status()
+      == 403
+    expect admin.get("/people").contains(`"name":"pat","role":"planner"`)
+  })
+}
+
+test "someone who is removed loses access, and their maps stay" {
+  with_server(() => {
+    admin = set_up_metro()
+    (leaver, id) = hire(admin, "eve", each("engineer", "admin"))
+    expect push_all(leaver, a_to_c("x", 7)).status() == 204
+    expect admin.delete("/people/{id}").status() == 204
+    expect admin.delete("/people/{id}").status() == 404
+    expect leaver.get("/rings/metro/export").status() == 401
+    expect admin.get("/rings/metro/trace?circuit=x").status() == 200
+  })
+}
+
+test "an admin is always left, even if two remove each other at once" {
+  with_server(() => {
+    root = log_in("root")
+    root_id = root.get("/people").text_at("people.0.id")
+    expect root.delete("/people/{root_id}").status() == 403
+
+    (other, other_id) = hire(root, "al", "admin")
+    statuses = simulate(only: [], () => tasks.map_index(2, i => {
+      if i == 0 {
+        root.delete("/people/{other_id}").status()
+      } else {
+        other.delete("/people/{root_id}").status()
+      }
+    }))
+
+    expect statuses.count(status => status == 204) == 1
+  })
+}
+
+test "a new password needs the old one, and ends the old session" {
+  with_server(() => {
+    (eve, _) = hire(log_in("root"), "eve", "engineer")
+    change = `{"old_password":"eve password","new_password":"known only to her"}`
+    expect eve.post("/me/password", change.replace("eve password", "a wrong guess")).status() == 403
+
+    renewed = as_user("eve").with_login(eve.post("/me/password", change))
+    expect renewed.get("/rings").status() == 200 and eve.get("/rings").status() == 401
+  })
+}
