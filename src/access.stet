@@ -1,8 +1,10 @@
 // Who may do what.
 import error
+import server/api_keys
 import server/http
 import server/members
 import server/verbs
+import ./state { database }
 
 // Each role may do all that those before it may. Its rank is what server/members stores.
 pub table Role | rank: Int {
@@ -12,6 +14,27 @@ pub table Role | rank: Int {
 }
 
 pub type Planner = verbs.HasRole<Text, 1>
+
+// The options for routes that take keys as well as people. Their caller has to be an OnRing.
+pub const people_and_keys = http.Options { caller_kinds: ["_", "team_key"] }
+
+// Someone who may read and push to the ring in the path: any person, or one of that ring's keys.
+pub check OnRing { pub readonly caller: http.SignedIn<Text>, pub readonly ring: Text }
+
+data InPath { ring: Text }
+
+pub OnRing is verbs.Caller<Text> {
+  checks = ["person or the ring's key"]
+
+  fn admit(take by: http.SignedIn<Text>, given: InPath, edit _tx: verbs.NoDatabase) -> OnRing {
+    everyone = database.members()
+    if everyone.get(by.id) is none and api_keys.team_of(everyone, by) != given.ring {
+      fail error.forbidden("that key is for another ring", code: "wrong_ring")
+    }
+
+    OnRing { caller: by, ring: given.ring }
+  }
+}
 
 // An admin may remove anyone else, even another admin who has left. So there's always one admin.
 pub fn permission_to_remove(admin: http.Staff<Text>, id: Str) -> members.Permission {

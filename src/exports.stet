@@ -3,9 +3,10 @@
 import csv
 import json
 import server/compression
-import server/http { Request, Response, SignedIn, Stream }
+import server/http { Request, Response, Stream }
 import server/sheets
 import server/verbs { Verbs }
+import ./access { OnRing }
 import ./layout { Slot }
 import ./ring { Ring }
 import ./state { database }
@@ -19,12 +20,12 @@ type Form = json | csv
 
 const mappings_per_chunk = 1_000
 
-fn as_json(_: SignedIn<Text>, edit out: Stream, request: Request, ring: Str) {
-  send(edit out, request, ring, :json)
+fn as_json(user: OnRing, edit out: Stream, request: Request) {
+  send(edit out, request, user.ring, :json)
 }
 
-fn as_csv(_: SignedIn<Text>, edit out: Stream, request: Request, ring: Str) {
-  send(edit out, request, ring, :csv)
+fn as_csv(user: OnRing, edit out: Stream, request: Request) {
+  send(edit out, request, user.ring, :csv)
 }
 
 fn send(edit out: Stream, request: Request, name: Str, form: Form) {

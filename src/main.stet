@@ -12,6 +12,7 @@ import server/saved_state
 import ./access { Role }
 import ./accounts
 import ./exports
+import ./keys
 import ./maps
 import ./people
 import ./rings
@@ -22,9 +23,13 @@ fn add_routes(edit router: http.Router<Text>) {
   accounts.add_routes(edit router)
   people.add_routes(edit router)
   rings.add_routes(edit router)
-  maps.add_routes(edit router)
-  traces.add_routes(edit router)
-  exports.add_routes(edit router)
+  keys.add_routes(edit router)
+  router.with(access.people_and_keys, group => {
+    maps.add_routes(edit group)
+    traces.add_routes(edit group)
+    exports.add_routes(edit group)
+  })
+
   router.health("/healthz", () => true)
 }
 
@@ -36,7 +41,11 @@ fn main() {
   system.private_file_modes()
   host = settings.host("HOST") else "127.0.0.1"
   port = settings.port("PORT") else 8080
-  http_config = http.Config { max_body: 65_536, staff_role: Role.admin.rank }
+  http_config = http.Config {
+    max_body: 65_536,
+    staff_role: Role.admin.rank,
+    logged_params: ["ring", "node", "id"],
+  }
 
   // Check the settings first, since opening the data may upgrade it, and that can't be undone.
   http_config.validate(host)

@@ -393,3 +393,77 @@ test "a new password needs the old one, and ends the old session" {
     expect renewed.get("/rings").status() == 200 and eve.get("/rings").status() == 401
   })
 }
+
+fn request_key(planner: TestClient, ring: Str) -> Reply {
+  planner.post(
+    "/rings/{ring}/keys",
+    `{"label":"script","password":"` + planner.name + ` password"}`,
+  )
+}
+
+// Returns a script that has a new key, and the key's id.
+fn new_script(planner: TestClient, ring: Str) -> (TestClient, Text) {
+  made = request_key(planner, ring)
+  (as_user("script").with_login(made, token_at: "key"), made.text_at("id"))
+}
+
+test "a key reads and pushes to its own ring, and does nothing else" {
+  with_server(() => {
+    admin = set_up_metro()
+    expect admin.post("/rings", metro.replace("metro", "rural")).status() == 201
+    (script, _) = new_script(admin, "metro")
+    expect push_all(script, a_to_c("x", 7)).status() == 204
+      and push(script, "d", []).status() == 204
+    for path in ["nodes/a", "export", "export.csv", "trace?circuit=x", "trace.csv?circuit=x"] {
+      expect script.get("/rings/metro/{path}").status() == 200
+      expect script.get("/rings/rural/{path}").status() == 403
+      expect anonymous().get("/rings/metro/{path}").status() == 401
+    }
+
+    expect script.put("/rings/rural/nodes/a", map_of([])).status() == 403
+    expect script.patch("/rings/rural/nodes", maps_of([])).status() == 403
+    expect push(anonymous(), "d", []).status() == 401 and push_all(anonymous(), []).status() == 401
+    for path in ["/rings", "/rings/metro/keys", "/people"] {
+      expect script.get(path).status() == 401
+    }
+
+    expect script.delete("/rings/metro").status() == 401
+    expect request_key(script, "metro").status() == 401
+  })
+}
+
+test "a key takes a planner, their password and a ring, and is shown once" {
+  with_server(() => {
+    admin = set_up_metro()
+    (engineer, _) = hire(admin, "eve", "engineer")
+    expect request_key(engineer, "metro").status() == 403
+    expect request_key(admin, "rural").status() == 404
+    expect admin.post("/rings/metro/keys", `{"label":"a","password":"a wrong guess"}`).status()
+      == 403
+
+    made = request_key(admin, "metro")
+    listed = admin.get("/rings/metro/keys")
+    expect listed.int_at("keys.size") == 1 and not listed.contains(made.text_at("key"))
+    expect engineer.delete("/rings/metro/keys/{made.text_at("id")}").status() == 403
+  })
+}
+
+test "a key ends when it's revoked, its maker is removed or its ring is deleted" {
+  with_server(() => {
+    admin = set_up_metro()
+    (planner, planner_id) = hire(admin, "pat", "planner")
+    ((first, first_id), (second, _)) = (new_script(planner, "metro"), new_script(planner, "metro"))
+    (third, _) = new_script(admin, "metro")
+    scripts = [first, second, third]
+
+    expect admin.delete("/rings/metro/keys/{first_id}").status() == 204
+    expect scripts.map(script => push(script, "a", []).status()) == [401, 204, 204]
+
+    expect admin.delete("/people/{planner_id}").status() == 204
+    expect scripts.map(script => push(script, "a", []).status()) == [401, 401, 204]
+
+    expect admin.delete("/rings/metro").status() == 204
+    expect admin.post("/rings", metro).status() == 201
+    expect scripts.map(script => push(script, "a", []).status()) == [401, 401, 401]
+  })
+}

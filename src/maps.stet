@@ -1,8 +1,9 @@
 // The routes that push and read nodes' maps.
 import error
 import json { Json }
-import server/http { Request, Response, SignedIn }
+import server/http { Request, Response }
 import server/verbs { Verbs }
+import ./access { OnRing }
 import ./layout { Name }
 import ./ring { Mapping, Node, Placed }
 import ./state { database }
@@ -29,38 +30,27 @@ data SeveralMaps is Json { nodes: DistinctNodes }
 // The usual shape of an error, with the mappings that are to blame.
 data Refusal is Json { error: Problem, message: Text, at: Placed, other: Placed? }
 
-fn show(_: SignedIn<Text>, request: Request, ring: Str, node: Str) -> OneMap {
+fn show(user: OnRing, request: Request, node: Str) -> OneMap {
   database.read(request, state => {
-    nodes = state.ring(ring).nodes
+    nodes = state.ring(user.ring).nodes
     found = nodes.first_where(each => each.name == node)
       else fail error.not_found("the ring has no such node")
     OneMap { mappings: found.mappings }
   })
 }
 
-fn push_one(
-  caller: SignedIn<Text>,
-  request: Request,
-  ring: Str,
-  node: Name,
-  map: OneMap,
-) -> Response {
-  push(caller, request, ring, [Node { name: node, mappings: map.mappings }])
+fn push_one(user: OnRing, request: Request, node: Name, map: OneMap) -> Response {
+  push(user, request, [Node { name: node, mappings: map.mappings }])
 }
 
-fn push_several(
-  caller: SignedIn<Text>,
-  request: Request,
-  ring: Str,
-  maps: SeveralMaps,
-) -> Response {
-  push(caller, request, ring, maps.nodes)
+fn push_several(user: OnRing, request: Request, maps: SeveralMaps) -> Response {
+  push(user, request, maps.nodes)
 }
 
 // The check runs inside the change, so two pushes can't each pass against the ring as it was.
-fn push(caller: SignedIn<Text>, request: Request, ring: Str, nodes: [Node]) -> Response {
-  database.write(request, caller, (state, tx) => {
-    state.push(ring, nodes, tx.new_id()) catch Fault(fault) {
+fn push(user: OnRing, request: Request, nodes: [Node]) -> Response {
+  database.write(request, user.caller, (state, tx) => {
+    state.push(user.ring, nodes, tx.new_id()) catch Fault(fault) {
       Fault { problem, at, other } = fault
       return http.json(409, json.encode(Refusal {
         error: problem,

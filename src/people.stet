@@ -4,6 +4,7 @@ import server/http { Created, Reply, Request, Response, Staff }
 import server/members
 import server/verbs { Verbs }
 import ./access { Role }
+import ./keys
 import ./state { database }
 
 pub fn add_routes(edit router: http.Router<Text>) {
@@ -36,8 +37,9 @@ fn add(admin: Staff<Text>, request: Request, new: NewPerson) -> Response {
 }
 
 fn remove(admin: Staff<Text>, request: Request, id: Str) -> Response {
-  database.write(request, admin, (_, tx) => {
+  database.write(request, admin, (state, tx) => {
     members.remove_account(edit tx, id, access.permission_to_remove(admin, id), database)
+    keys.revoke_all_made_by(state, edit tx, id)
     http.empty(204)
   })
 }

@@ -1,5 +1,6 @@
 // The routes that set up rings.
 import json { Json }
+import server/api_keys
 import server/http { Created, Reply, Request, Response, SignedIn }
 import server/verbs { Verbs }
 import ./access { Planner }
@@ -37,8 +38,9 @@ fn create(planner: Planner, request: Request, ring: RingSummary) -> Response {
 }
 
 fn delete(planner: Planner, request: Request, ring: Str) -> Response {
-  database.write(request, planner.caller, (state, _) => {
+  database.write(request, planner.caller, (state, tx) => {
     state.delete_ring(ring)
+    api_keys.revoke_team_keys(edit tx, ring)
     http.empty(204)
   })
 }

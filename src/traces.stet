@@ -1,9 +1,10 @@
 // The routes that trace a circuit.
 import csv
 import error
-import server/http { Request, Response, SignedIn }
+import server/http { Request, Response }
 import server/sheets
 import server/verbs { Verbs }
+import ./access { OnRing }
 import ./ring { Circuit }
 import ./state { database }
 import ./tracing { Trace }
@@ -16,12 +17,12 @@ pub fn add_routes(edit router: http.Router<Text>) {
 // It's in the query and not the path, because circuits' names often have slashes.
 data Wanted is http.Query { circuit: Circuit }
 
-fn as_json(_: SignedIn<Text>, request: Request, ring: Str, wanted: Wanted) -> Trace {
-  find(request, ring, wanted.circuit)
+fn as_json(user: OnRing, request: Request, wanted: Wanted) -> Trace {
+  find(request, user.ring, wanted.circuit)
 }
 
-fn as_csv(_: SignedIn<Text>, request: Request, ring: Str, wanted: Wanted) -> Response {
-  trace = find(request, ring, wanted.circuit)
+fn as_csv(user: OnRing, request: Request, wanted: Wanted) -> Response {
+  trace = find(request, user.ring, wanted.circuit)
   var sheet = csv.Writer.for_people(',', [:words, :general, :general, :words, :words, :general])
   sheet.write_row(["circuit", "direction", "hop", "from", "to", "slot"])
   for done, hop in trace.hops {
@@ -35,7 +36,7 @@ fn as_csv(_: SignedIn<Text>, request: Request, ring: Str, wanted: Wanted) -> Res
     ])
   }
 
-  sheets.download("{ring}-trace.csv", sheet)
+  sheets.download("{user.ring}-trace.csv", sheet)
 }
 
 fn find(request: Request, ring: Str, circuit: Str) -> Trace {
