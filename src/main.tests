@@ -3,6 +3,8 @@ import csv
 import gzip
 import json
 import tasks
+import server/access_test { Customer }
+import server/request_search
 import server/scenarios { Reply, TestClient, anonymous, as_user, kill, start }
 import ./ring { Mapping }
 import ./samples { add, drop, through }
@@ -466,4 +468,43 @@ test "a key ends when it's revoked, its maker is removed or its ring is deleted"
     expect admin.post("/rings", metro).status() == 201
     expect scripts.map(script => push(script, "a", []).status()) == [401, 401, 401]
   })
+}
+
+// The next two tests find each route by themselves, including any that's added later.
+fn set_up_crew(name: Str) -> Customer {
+  admin = log_in("root")
+  (planner, _) = hire(admin, name, "planner")
+  (engineer, _) = hire(admin, "{name}-engineer", "engineer")
+  (_, leaver_id) = hire(admin, "{name}-leaver", "engineer")
+  _ = admin.delete("/people/{leaver_id}")
+
+  for ring in [name, "{name}-empty"] { _ = planner.post("/rings", metro.replace("metro", ring)) }
+  (script, _) = new_script(planner, name)
+  _ = script.patch("/rings/{name}/nodes", maps_of(a_to_c("{name}-circuit", 2)))
+  _ = engineer.put("/rings/{name}/nodes/d", map_of([drop("{name}-spare", :west, 1)]))
+  for path in ["trace", "trace.csv"] {
+    _ = engineer.get("/rings/{name}/{path}?circuit={name}-circuit")
+  }
+
+  password = "{name}-engineer password"
+  change = json.object().put("old_password", password).put("new_password", password).finish()
+  _ = engineer.post("/me/password", change)
+
+  renewed = log_in("{name}-engineer")
+  Customer {
+    people: [planner, renewed, script],
+    staff: [admin],
+    staff_only: ["/people", "/people/*"],
+    refused: [(renewed, "POST DELETE /rings/*"), (renewed, "GET /rings/:ring/keys")],
+  }
+}
+
+test "no route shows a guest anything, or lets a role do more than it may" {
+  set_time_limit(5m)
+  access_test.run(with_server, set_up_crew, [:shared("/*")])
+}
+
+test "no sequence of requests breaks a rule or causes a panic" (seed: request_search.Seed) {
+  set_time_limit(5m)
+  request_search.run(with_server, seed, set_up_crew)
 }
