@@ -6,6 +6,7 @@ import server/saved_state { Tx }
 import server/store
 import ./layout { Layout, Name }
 import ./ring { Mapping, Node, Ring }
+import ./soundness { is_sound }
 import ./wiring
 
 // Every push checks the whole ring while other writers wait, and this quota keeps that short.
@@ -60,6 +61,9 @@ pub fn State.delete_ring(edit self, name: Str) {
 
 // Replaces the maps of `nodes`, all or none. Fails with a wiring.Fault if they don't fit.
 pub fn State.push(edit self, name: Str, nodes: [Node], version: Str) {
+  claim if succeeds { is_sound(@ring(name)) }
+  claim if fails { identical(self, old self) }
+
   layout = @head(name).layout
   var draft = copy self
   draft.heads.put(name, Head { layout, version })
