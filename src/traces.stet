@@ -41,6 +41,10 @@ fn as_csv(user: OnRing, request: Request, wanted: Wanted) -> Response {
 
 fn find(request: Request, ring: Str, circuit: Str) -> Trace {
   database.read(request, state => {
-    tracing.trace(state.ring(ring), circuit) else fail error.not_found("no node adds that circuit")
+    found = tracing.trace(state.ring(ring), circuit) catch tracing.UnsoundRing(_) {
+      panic("only sound rings are stored")
+    }
+
+    found else fail error.not_found("no node adds that circuit")
   })
 }

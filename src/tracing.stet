@@ -1,7 +1,8 @@
 // Follows a circuit from its add to its drop.
 import json { Json }
 import ./layout { Name, Slot }
-import ./ring { Circuit, Direction, Mapping, Ring }
+import ./ring { Circuit, Direction, Mapping, Node, Ring }
+import ./soundness { arrives, is_sound, node_after }
 
 // One span of a circuit's path, and its slot there.
 pub data Hop is Json { from: Name, to: Name, slot: Slot }
@@ -14,8 +15,79 @@ pub data Trace is Json {
   hops: List<Hop>,
 }
 
-// Returns none if no node adds the circuit. The ring has to have passed `wiring.check`.
+// Whether `node` has a mapping for the traced circuit with these slots. Without an `in_slot` that's
+// an add, and without an `out_slot` it's a drop.
+spec fn connects(
+  node: Node,
+  circuit: Str,
+  direction: Direction,
+  in_slot: Slot?,
+  out_slot: Slot?,
+) -> Bool {
+  any mapping in node.mappings {
+    mapping.circuit == circuit
+      and mapping.direction == direction
+      and mapping.in_slot == in_slot
+      and mapping.out_slot == out_slot
+  }
+}
+
+spec fn last_slot(hops: [Hop], count: Int) -> Slot? {
+  if 1 <= count <= hops.size { hops[count - 1].slot } else { none }
+}
+
+// Whether `hops` go from node to node for less than a lap, from the circuit's add at node `start`,
+// each on the slot that the stored mappings give.
+spec fn leads_from(
+  ring: Ring,
+  start: Int,
+  circuit: Str,
+  direction: Direction,
+  hops: [Hop],
+) -> Bool {
+  0 <= start < ring.nodes.size and hops.size < ring.nodes.size and every i in 0..hops.size {
+    sender = ring.nodes[node_after(ring, start, direction, i)]
+    hops[i].from == sender.name
+      and hops[i].to == ring.nodes[node_after(ring, start, direction, i + 1)].name
+      and connects(sender, circuit, direction, last_slot(hops, i), hops[i].slot)
+  }
+}
+
+spec fn is_true_to(ring: Ring, start: Int, trace: Trace) -> Bool {
+  Trace { circuit, direction, added_at, dropped_at, hops } = trace
+  end = node_after(ring, start, direction, hops.size)
+  hops.size >= 1
+    and leads_from(ring, start, circuit, direction, hops)
+    and added_at == ring.nodes[start].name
+    and dropped_at == ring.nodes[end].name
+    and connects(ring.nodes[end], circuit, direction, last_slot(hops, hops.size), none)
+}
+
+// The harm to avoid: a trace that sends an engineer round in circles.
+pub proof fn no_node_is_visited_twice(ring: Ring, start: Size, trace: Trace) {
+  require is_true_to(ring, start, trace)
+  require every a in 0..ring.nodes.size, b in 0..a { ring.nodes[a].name != ring.nodes[b].name }
+  claim every i in 0..trace.hops.size, j in 0..=i { trace.hops[i].to != trace.hops[j].from }
+}
+
+pub data UnsoundRing {}
+
+// Returns none if no node adds the circuit. It can only fail on a ring that `wiring.check` refuses.
 pub fn trace(ring: Ring, circuit: Str) -> Trace? {
+  claim if is_sound(ring) { succeeds }
+  claim if succeeds {
+    (result is none) == every node in ring.nodes, each in node.mappings {
+      each.kind is not :add or each.circuit != circuit
+    }
+  }
+
+  claim if succeeds and is_sound(ring) and result is some(found) {
+    found.circuit == circuit and any start in 0..ring.nodes.size { is_true_to(ring, start, found) }
+  }
+
+  claim never panics
+  claim terminates
+
   for at, node in ring.nodes {
     found = node.mappings.first_where(each => each.kind is :add and each.circuit == circuit)
     if found is some(add) { return trace_from(ring, at, add) }
@@ -25,13 +97,38 @@ pub fn trace(ring: Ring, circuit: Str) -> Trace? {
 }
 
 fn trace_from(ring: Ring, start: Size, add: Mapping) -> Trace {
+  require start < ring.nodes.size, add.kind is :add
+  proved require ring.nodes[start].mappings.has(add)
+  claim if is_sound(ring) {
+    succeeds and result.circuit == add.circuit and is_true_to(ring, start, result)
+  }
+
   direction = add.direction
   var hops = List<Hop>(), at = start, out_slot = add.out_slot
+  spec var sender = add
   while out_slot is some(slot) {
+    invariant hops.size < ring.nodes.size and at == node_after(ring, start, direction, hops.size)
+    invariant ring.nodes[at].mappings.has(sender) and sender.direction == direction
+    invariant sender.in_slot == last_slot(hops, hops.size) and sender.out_slot == out_slot
+    invariant hops.size > 0 or out_slot is not none
+    invariant if is_sound(ring) {
+      sender.circuit == add.circuit and arrives(ring, at, sender, ring.nodes.size - 1 - hops.size)
+    }
+
+    invariant if is_sound(ring) { leads_from(ring, start, add.circuit, direction, hops) }
+    decreases ring.nodes.size - hops.size
+
     next = ring.ahead(at, direction)
-    if next == start { panic("a checked ring has no loops") }
-    receiver = ring.nodes[next].receiver(direction, slot)
-      else panic("a checked ring expects every slot that's sent")
+    if next == start { fail UnsoundRing {} }
+    receiver = ring.nodes[next].receiver(direction, slot) else fail UnsoundRing {}
+    prove if is_sound(ring) {
+      receiver.circuit == add.circuit
+        and arrives(ring, next, receiver, ring.nodes.size - 2 - hops.size)
+    } by {
+      soundness.one_hop(ring, at, sender, receiver, ring.nodes.size - 1 - hops.size)
+    }
+
+    spec sender = receiver
     hops.push(Hop { from: ring.nodes[at].name, to: ring.nodes[next].name, slot })
     at = next
     out_slot = receiver.out_slot

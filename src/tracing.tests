@@ -43,3 +43,9 @@ test "each circuit is traced along the slots that it was laid on" (extra: Few, r
     expect Set.of(visited).size == visited.size and visited.last() == found.dropped_at
   }
 }
+
+test "a ring that the check would refuse isn't traced for ever" {
+  a = [add("x", :east, 1), through("x", :east, 2, 1)]
+  expect trace(ring_of([a, [through("x", :east, 1, 2)]]), "x") fails UnsoundRing {}
+  expect trace(ring_of([a, []]), "x") fails UnsoundRing {}
+}
