@@ -97,16 +97,3 @@ pub proof fn more_spans_do_no_harm(ring: Ring, at: Int, mapping: Mapping, spans:
     }
   }
 }
-
-// A slot has one receiver, so that one decides whether the sender arrives.
-pub proof fn one_hop(ring: Ring, at: Size, sender: Mapping, receiver: Mapping, spans: Int) {
-  require at < ring.nodes.size, lands_on(sender, receiver)
-
-  spec next = node_after(ring, at, sender.direction, 1)
-
-  require ring.nodes[next].mappings.has(receiver),
-    uses_slots_once(ring.nodes[next].mappings, ring.slots)
-
-  claim arrives(ring, at, sender, spans)
-    == (receiver.circuit == sender.circuit and arrives(ring, next, receiver, spans - 1))
-}

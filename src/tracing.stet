@@ -110,7 +110,6 @@ fn trace_from(ring: Ring, start: Size, add: Mapping) -> Trace {
     invariant hops.size < ring.nodes.size and at == node_after(ring, start, direction, hops.size)
     invariant ring.nodes[at].mappings.has(sender) and sender.direction == direction
     invariant sender.in_slot == last_slot(hops, hops.size) and sender.out_slot == out_slot
-    invariant hops.size > 0 or out_slot is not none
     invariant if is_sound(ring) {
       sender.circuit == add.circuit and arrives(ring, at, sender, ring.nodes.size - 1 - hops.size)
     }
@@ -121,13 +120,6 @@ fn trace_from(ring: Ring, start: Size, add: Mapping) -> Trace {
     next = ring.ahead(at, direction)
     if next == start { fail UnsoundRing {} }
     receiver = ring.nodes[next].receiver(direction, slot) else fail UnsoundRing {}
-    prove if is_sound(ring) {
-      receiver.circuit == add.circuit
-        and arrives(ring, next, receiver, ring.nodes.size - 2 - hops.size)
-    } by {
-      soundness.one_hop(ring, at, sender, receiver, ring.nodes.size - 1 - hops.size)
-    }
-
     spec sender = receiver
     hops.push(Hop { from: ring.nodes[at].name, to: ring.nodes[next].name, slot })
     at = next

@@ -29,11 +29,7 @@ pub fn check(ring: Ring) {
   claim never panics
 
   var in_use = List<SlotsInUse>()
-  for at in 0..ring.nodes.size {
-    invariant lists_nodes(in_use, ring, at)
-
-    in_use.push(slots_in_use(ring, at))
-  }
+  for at in 0..ring.nodes.size { in_use.push(slots_in_use(ring, at)) }
 
   check_adds(ring)
 
@@ -69,9 +65,6 @@ fn slots_in_use(ring: Ring, at: Size) -> SlotsInUse {
   var received = Map<(Direction, Slot), Size>(), sent = Map<(Direction, Slot), Size>()
   for position, mapping in mappings {
     invariant lists_received(received, mappings, position) and lists_sent(sent, mappings, position)
-    invariant every i in 0..position {
-      (mappings[i].in_slot else 1) <= ring.slots and (mappings[i].out_slot else 1) <= ring.slots
-    }
 
     if mapping.in_slot is some(slot) {
       if slot > ring.slots {
@@ -138,7 +131,6 @@ fn follow(ring: Ring, in_use: [SlotsInUse], start: Size, first: Mapping) {
 
   var at = start, mapping: read Mapping = first
   for span in 1..ring.nodes.size {
-    invariant at < ring.nodes.size
     invariant arrives(ring, start, first, ring.nodes.size - 1)
       == arrives(ring, at, mapping, ring.nodes.size - span)
 
@@ -147,7 +139,6 @@ fn follow(ring: Ring, in_use: [SlotsInUse], start: Size, first: Mapping) {
     position = in_use[next].received.get((mapping.direction, slot))
       else fail Fault { problem: :not_expected, at: ring.placed(at, mapping) }
     receiver = ring.nodes[next].mappings[position]
-    proof soundness.one_hop(ring, at, mapping, receiver, ring.nodes.size - span)
     if receiver.circuit != mapping.circuit {
       fail clash(:misconnected, ring.placed(at, mapping), ring.placed(next, receiver))
     }

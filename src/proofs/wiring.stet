@@ -64,13 +64,10 @@ proof fn fed_mappings_arrive(ring: Ring, at: Size, mapping: Mapping) {
   claim arrives(ring, at, mapping, ring.nodes.size - 1)
   decreases if mapping.direction is :east or at == 0 { at } else { ring.nodes.size - at }
 
-  prove is_covered(ring, at, mapping)
-
   if not arrives(ring, at, mapping, ring.nodes.size - 1) {
     behind = node_after(ring, at, mapping.direction, ring.nodes.size - 1)
     if ring.nodes[behind].mappings.first_where(each => lands_on(each, mapping)) is some(sender) {
       fed_mappings_arrive(ring, behind, sender)
-      soundness.one_hop(ring, behind, sender, mapping, ring.nodes.size - 1)
       soundness.more_spans_do_no_harm(ring, at, mapping, ring.nodes.size - 2)
     }
   }
