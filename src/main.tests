@@ -508,3 +508,10 @@ test "no sequence of requests breaks a rule or causes a panic" (seed: request_se
   set_time_limit(5m)
   request_search.run(with_server, seed, set_up_crew)
 }
+
+test "a push may take minutes to arrive over a slow link" {
+  with_server(() => {
+    slow = set_up_metro().with_slow_body(5m).with_timeout(10m)
+    expect push_all(slow, a_to_c("x", 7)).status() == 204
+  })
+}
