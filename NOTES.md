@@ -19,3 +19,21 @@
 4. A refused map leaves the stored ring unchanged, and a map that breaks no rule isn't refused.
 5. An accepted map is never lost, and an export shows the whole ring as it was at one moment.
 6. Nobody reads or changes a ring without an account or that ring's own key.
+
+## Other rules
+- A push replaces the whole map of each node that it names, and the later of two pushes wins.
+- Mappings come back in the order that they were pushed.
+- A through keeps its direction. A chain of throughs may not come back to a node, even with no add.
+- A mapping that nothing feeds is exported, but is in no trace. A circuit with no add gets 404.
+- To move a live circuit to another slot, change both nodes in one push, or have the receiver expect
+  both slots for a while. Two mappings never send on one slot, even for the same circuit.
+- A ring's nodes and slots can't be changed. To do that, export it, and push the maps to a new ring.
+- A ring has 2 to 256 nodes, up to 65,535 slots and up to 1,000,000 mappings (409 `ring_full`). A
+  push may be 128 MiB, and may store 64 MiB (413).
+- A ring's or a node's name is 1 to 64 letters, digits, dots, dashes or underscores, and begins with
+  a letter or digit. A circuit's is 1 to 100 bytes, with no control characters. Case matters.
+- In CSV, a name that a spreadsheet would run or turn into a number has a ' before it. JSON is exact.
+- A key is shown once. It ends when it's revoked, its ring is deleted or its maker is removed, but
+  not when they change their password. A ring has at most 1,000 keys.
+- An admin may remove anyone but themselves. To change a role or replace a forgotten password,
+  remove the person and add them again.

@@ -1,3 +1,87 @@
 # Cross-connect map service
 
-An HTTP service that stores the add, drop and through mappings of transmission rings.
+An HTTP service that stores the add, drop and through mappings of transmission rings. It refuses a
+map that would misconnect a slot, traces any circuit hop by hop, and exports whole rings as JSON or
+CSV.
+
+## Running it
+
+    stet build
+    ADMIN_NAME=root ADMIN_PASSWORD='a long password' tmp/main
+
+It listens on `HOST` and `PORT` (127.0.0.1:8080), and keeps its data in the folder `DATA` (data/).
+The two `ADMIN_` settings add the first admin. It speaks plain HTTP, so to serve other machines, put
+it behind a TLS proxy, and set `STET_BEHIND_PROXY=https`, and `HOSTS` to its names.
+
+Log in, create a ring, and make a key for a field script:
+
+    URL=http://127.0.0.1:8080
+    field() { python3 -c "import json, sys; print(json.load(sys.stdin)['$1'])"; }
+    TOKEN=$(curl -s $URL/login --json '{"name": "root", "password": "a long password"}' | field token)
+    curl $URL/rings --oauth2-bearer $TOKEN --json '{"name": "metro", "nodes": ["a", "b", "c"], "slots": 63}'
+    KEY=$(curl -s $URL/rings/metro/keys --oauth2-bearer $TOKEN \
+      --json '{"label": "field script", "password": "a long password"}' | field key)
+
+Build a circuit from its drop back to its add, and then trace it and export the ring:
+
+    push() { curl -X PUT $URL/rings/metro/nodes/$1 --oauth2-bearer $KEY --json "{\"mappings\": [$2]}"; }
+    push c '{"kind": "drop", "circuit": "bank-1", "direction": "east", "in_slot": 7}'
+    push b '{"kind": "through", "circuit": "bank-1", "direction": "east", "in_slot": 1, "out_slot": 7}'
+    push a '{"kind": "add", "circuit": "bank-1", "direction": "east", "out_slot": 1}'
+    curl "$URL/rings/metro/trace?circuit=bank-1" --oauth2-bearer $TOKEN
+    curl --compressed $URL/rings/metro/export.csv --oauth2-bearer $TOKEN
+
+East goes from each node to the next in the ring's list, and from the last to the first. West goes
+the other way. Slots are numbered from 1.
+
+## Routes
+
+| Route | What it does | Who may |
+|-|-|-|
+| `PUT /rings/:ring/nodes/:node` | Replaces a node's map with `{mappings}` | engineer, key |
+| `PATCH /rings/:ring/nodes` | Replaces several at once: `{nodes: [{name, mappings}]}`, as in an export | engineer, key |
+| `GET /rings/:ring/nodes/:node` | Shows a node's map | engineer, key |
+| `GET /rings/:ring/trace?circuit=…`, `trace.csv?circuit=…` | Traces a circuit | engineer, key |
+| `GET /rings/:ring/export`, `export.csv` | Exports the ring | engineer, key |
+| `GET /rings` | Lists rings, 100 at a time. Pass `next` back as `?from=` | engineer |
+| `POST /rings`, `DELETE /rings/:ring` | Creates `{name, nodes, slots}`, or deletes an empty ring | planner |
+| `POST`, `GET /rings/:ring/keys`, `DELETE …/keys/:id` | Makes a key from `{label, password}`, lists or revokes | planner |
+| `POST`, `GET /people`, `DELETE /people/:id` | Adds `{name, password, role}`, lists or removes | admin |
+| `POST /logout`, `POST /me/password` | Logs out, or takes `{old_password, new_password}` | engineer |
+| `POST /login`, `GET /healthz` | Gives a token for `{name, password}`, or says that it's up | anyone |
+
+A planner may do all that an engineer may, and an admin all that a planner may. A key works only on
+its own ring. Exports and long traces are gzipped for a client that accepts it. Send an export's
+`ETag` back as `If-None-Match`, and you get 304 until something is pushed.
+
+A push gets 204, or 409 with the first fault that was found. Its `error` is `not_expected`,
+`misconnected`, `sent_twice`, `received_twice`, `added_twice`, `loops` or `no_such_slot`. `at` has
+the node and the mapping, and `other` has the one that it clashes with, if there is one.
+
+## What's proved, and what's tested
+
+A ring is *sound* if every slot that's used is one of the ring's, no two mappings send or receive on
+the same slot of a span in one direction, no circuit is added twice, and whatever a node sends is
+expected as that same circuit by each node on its way, and is dropped before it comes back round.
+src/soundness.stet says that exactly.
+
+Proved, for every ring:
+- The check accepts every sound ring, and no other.
+- In a sound ring, whatever a node sends is received by its neighbour, and never as another circuit.
+- A push that succeeds leaves its ring sound, and one that fails changes nothing. That takes the
+  store's tables on trust.
+- In a sound ring, every circuit that's added has a trace. It starts at the add, follows the stored
+  mappings span by span, and ends at a drop, without visiting a node twice.
+
+Checked at run time, on every change: a ring keeps its nodes and slots, and its ETag changes with
+its maps.
+
+Only tested:
+- That a push stores just the mappings that were sent, leaves other nodes and rings alone, and names
+  the right fault when it's refused.
+- The JSON, CSV and gzip that are sent, and that an export shows one moment.
+- Who may call each route, and when a key ends.
+- That pushes stay whole through races, crashes and disk faults, and an accepted one is kept.
+- Rings of a million mappings, in the built server. Each push checks its whole ring while other
+  writes wait, which took about 0.25 s at 400,000 mappings and 0.6 s at a million. An export of a
+  million took about 1 s.
