@@ -31,8 +31,21 @@ pub fn State.head(self, name: Str) -> Head {
   @heads.get(name) else fail error.not_found("there's no such ring")
 }
 
+// The ring as the tables have it, for claims.
+pub spec fn State.stored(self, name: Str) -> Ring? {
+  head = try @heads.row(name)
+  Ring { slots: head.layout.slots, nodes: head.layout.nodes.map(node => @stored_node(name, node)) }
+}
+
 // A node that nothing has been pushed to has no row, and no mappings.
+spec fn State.stored_node(self, ring: Str, name: Name) -> Node {
+  Node { name, mappings: @maps.row((ring, name))?.mappings else Frozen.of(List<Mapping>()) }
+}
+
 pub fn State.ring(self, name: Str) -> Ring {
+  claim succeeds == (@stored(name) is not none)
+  claim if succeeds { @stored(name) == result }
+
   layout = @head(name).layout
   nodes = layout.nodes.map(node => {
     Node { name: node, mappings: @maps.get((name, node))?.mappings else Frozen.of(List<Mapping>()) }
@@ -59,20 +72,56 @@ pub fn State.delete_ring(edit self, name: Str) {
   _ = @maps.remove_range(:under(name))
 }
 
+// What `ring` should be after a push of `nodes`. Those that aren't named keep their maps.
+spec fn with_maps(ring: Ring, nodes: [Node]) -> Ring {
+  Ring { ..ring, nodes: ring.nodes.map(node => latest(node, nodes)) }
+}
+
+spec fn latest(node: Node, pushed: [Node]) -> Node {
+  pushed.last_where(each => each.name == node.name) else node
+}
+
+// The quota is written out, so that a slip in the constant can't change the claim too.
+spec fn breaks_no_rule(ring: Ring, nodes: [Node]) -> Bool {
+  after = with_maps(ring, nodes)
+  (every pushed in nodes {
+    any node in ring.nodes { node.name == pushed.name }
+  })
+    and after.nodes.sum(node => node.mappings.size) <= 1_000_000
+    and is_sound(after)
+}
+
 // Replaces the maps of `nodes`, all or none. Fails with a wiring.Fault if they don't fit.
 pub fn State.push(edit self, name: Str, nodes: [Node], version: Str) {
+  claim succeeds == ((old self).stored(name) is some(was) and breaks_no_rule(was, nodes))
+  claim if succeeds and (old self).stored(name) is some(was) {
+    @stored(name) == with_maps(was, nodes) and @heads.row(name)?.version == version
+  }
+
+  claim every other: Text { other == name or @stored(other) == (old self).stored(other) }
   claim if succeeds { is_sound(@ring(name)) }
   claim if fails { identical(self, old self) }
 
   layout = @head(name).layout
   var draft = copy self
   draft.heads.put(name, Head { layout, version })
-  for node in nodes {
+  for done, node in nodes {
+    invariant every other: Text, each: Text {
+      other == name or draft.maps.row((other, each)) == @maps.row((other, each))
+    }
+
+    invariant every each in layout.nodes {
+      draft.stored_node(name, each) == latest(@stored_node(name, each), nodes[..done])
+    }
+
+    invariant every i in 0..done { layout.nodes.has(nodes[i].name) }
+
     if not layout.nodes.has(node.name) { fail error.not_found("the ring has no such node") }
     draft.maps.put((name, node.name), NodeMap { mappings: node.mappings })
   }
 
   ring = draft.ring(name)
+  prove @stored(name) is some(was) and ring == with_maps(was, nodes)
   if ring.nodes.sum(node => node.mappings.size) > max_mappings_per_ring {
     fail error.conflict("a ring holds at most {max_mappings_per_ring} mappings", code: "ring_full")
   }
