@@ -8,3 +8,5 @@ limits src/main.stet
   may edit ($DATA or data) including $MORE_DATA
   // A route that takes keys has to take an access.OnRing, or one ring's key would open the others.
   only src/access, src/accounts, src/rings may use http.SignedIn.admit
+  // Such a change would be left out of the proof that every stored ring is sound.
+  nobody may use saved_state.Tx.skip_proof

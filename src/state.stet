@@ -42,6 +42,27 @@ spec fn State.stored_node(self, ring: Str, name: Name) -> Node {
   Node { name, mappings: @maps.row((ring, name))?.mappings else Frozen.of(List<Mapping>()) }
 }
 
+// Every ring is sound. No map is left without its ring either, since a new ring of that name would
+// start with it. `rules` has every change prove that it keeps this true.
+pub spec fn State.is_valid(self) -> Bool {
+  (every name: Text {
+    if @stored(name) is some(ring) { is_sound(ring) }
+  })
+    and every name: Text, node: Text {
+      @maps.row((name, node)) is none or @heads.row(name) is not none
+    }
+}
+
+pub proof fn new_state_is_valid() { claim State {}.is_valid() }
+
+spec fn State.differs_only_in(self, was: State, name: Str) -> Bool {
+  every other: Text { other == name or @stored(other) == was.stored(other) }
+}
+
+spec fn is_empty(ring: Ring) -> Bool {
+  every node in ring.nodes { node.mappings.is_empty() }
+}
+
 pub fn State.ring(self, name: Str) -> Ring {
   claim succeeds == (@stored(name) is not none)
   claim if succeeds { @stored(name) == result }
@@ -55,6 +76,14 @@ pub fn State.ring(self, name: Str) -> Ring {
 }
 
 pub fn State.create_ring(edit self, name: Name, layout: Layout, version: Str) {
+  claim succeeds == ((old self).stored(name) is none)
+  claim if succeeds and (old self).is_valid() {
+    @stored(name) is some(ring) and is_empty(ring) and @heads.row(name)?.layout == layout
+  }
+
+  claim @differs_only_in(old self, name)
+  claim if (old self).is_valid() { @is_valid() }
+
   if @heads.has(name) {
     fail error.conflict("a ring already has that name", code: "taken")
   }
@@ -64,6 +93,11 @@ pub fn State.create_ring(edit self, name: Name, layout: Layout, version: Str) {
 
 // A ring has to be emptied first, so that one slip can't lose its maps.
 pub fn State.delete_ring(edit self, name: Str) {
+  claim succeeds == ((old self).stored(name) is some(was) and is_empty(was))
+  claim if succeeds { @stored(name) is none } else { identical(self, old self) }
+  claim @differs_only_in(old self, name)
+  claim if (old self).is_valid() { @is_valid() }
+
   if @ring(name).nodes.any(node => not node.mappings.is_empty()) {
     fail error.conflict("the ring still has mappings", code: "not_empty")
   }
@@ -98,8 +132,9 @@ pub fn State.push(edit self, name: Str, nodes: [Node], version: Str) {
     @stored(name) == with_maps(was, nodes) and @heads.row(name)?.version == version
   }
 
-  claim every other: Text { other == name or @stored(other) == (old self).stored(other) }
+  claim @differs_only_in(old self, name)
   claim if succeeds { is_sound(@ring(name)) }
+  claim if (old self).is_valid() { @is_valid() }
   claim if fails { identical(self, old self) }
 
   layout = @head(name).layout
@@ -141,7 +176,8 @@ pub State is saved_state.Stored {
       old_head is none or new_head is none or old_head?.layout == new_head?.layout
     })
 
-    tx.guard_rule("a ring keeps its nodes and slots", same_layout)
+    kept_layout = tx.keeps_rule("a ring keeps its nodes and slots", same_layout)
+    proved require kept_layout
 
     // Otherwise a client would be told that its old export is still good.
     new_version = maps.all_changes(before.maps, ((name, _), _, _) => {
@@ -149,5 +185,9 @@ pub State is saved_state.Stored {
     })
 
     tx.guard_rule("a ring's version changes with its maps", new_version)
+
+    if not tx.skips_proof {
+      proved require if before.is_valid() { after.is_valid() }
+    }
   }
 }
