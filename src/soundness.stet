@@ -71,6 +71,10 @@ pub spec fn node_after(ring: Ring, at: Int, direction: Direction, spans: Int) ->
   }
 }
 
+pub spec fn has_distinct_names(ring: Ring) -> Bool {
+  every a in 0..ring.nodes.size, b in 0..a { ring.nodes[a].name != ring.nodes[b].name }
+}
+
 // The harm to avoid: traffic that's lost, or that reaches another customer.
 pub proof fn nothing_is_misdelivered(ring: Ring, at: Size, sender: Mapping) {
   require is_sound(ring), at < ring.nodes.size, ring.nodes[at].mappings.has(sender)

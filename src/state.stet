@@ -6,7 +6,7 @@ import server/saved_state { Tx }
 import server/store
 import ./layout { Layout, Name }
 import ./ring { Mapping, Node, Ring }
-import ./soundness { is_sound }
+import ./soundness { has_distinct_names, is_sound }
 import ./wiring
 
 // Every push checks the whole ring while other writers wait, and this quota keeps that short.
@@ -65,7 +65,7 @@ spec fn is_empty(ring: Ring) -> Bool {
 
 pub fn State.ring(self, name: Str) -> Ring {
   claim succeeds == (@stored(name) is not none)
-  claim if succeeds { @stored(name) == result }
+  claim if succeeds { @stored(name) == result and has_distinct_names(result) }
 
   layout = @head(name).layout
   nodes = layout.nodes.map(node => {

@@ -6,8 +6,8 @@ import server/sheets
 import server/verbs { Verbs }
 import ./access { OnRing }
 import ./ring { Circuit }
-import ./state { database }
-import ./tracing { Trace }
+import ./state { State, database }
+import ./tracing { Trace, is_added, is_trace_of, visits_no_node_twice }
 
 pub fn add_routes(edit router: http.Router<Text>) {
   router.read("GET /rings/:ring/trace", as_json)
@@ -41,10 +41,28 @@ fn as_csv(user: OnRing, request: Request, wanted: Wanted) -> Response {
 
 fn find(request: Request, ring: Str, circuit: Str) -> Trace {
   database.read(request, state => {
-    found = tracing.trace(state.ring(ring), circuit) catch tracing.UnsoundRing(_) {
+    trace_stored(state, ring, circuit) catch tracing.UnsoundRing(_) {
       panic("only sound rings are stored")
     }
-
-    found else fail error.not_found("no node adds that circuit")
   })
+}
+
+// Every change is proved to keep the state valid, so these claims cover all that the routes trace.
+fn trace_stored(state: State, name: Str, circuit: Str) -> Trace {
+  claim if state.is_valid() { never (fails tracing.UnsoundRing) }
+  claim if state.is_valid() {
+    succeeds == (state.stored(name) is some(ring) and is_added(ring, circuit))
+  }
+
+  claim if succeeds and state.is_valid() and state.stored(name) is some(ring) {
+    is_trace_of(ring, circuit, result) and visits_no_node_twice(result)
+  }
+
+  ring = state.ring(name)
+  found = tracing.trace(ring, circuit) else fail error.not_found("no node adds that circuit")
+  prove if state.is_valid() { visits_no_node_twice(found) } by {
+    tracing.no_node_is_visited_twice(ring, found)
+  }
+
+  found
 }

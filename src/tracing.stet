@@ -2,7 +2,7 @@
 import json { Json }
 import ./layout { Name, Slot }
 import ./ring { Circuit, Direction, Mapping, Node, Ring }
-import ./soundness { arrives, is_sound, node_after }
+import ./soundness { arrives, has_distinct_names, is_sound, node_after }
 
 // One span of a circuit's path, and its slot there.
 pub data Hop is Json { from: Name, to: Name, slot: Slot }
@@ -63,11 +63,22 @@ spec fn is_true_to(ring: Ring, start: Int, trace: Trace) -> Bool {
     and connects(ring.nodes[end], circuit, direction, last_slot(hops, hops.size), none)
 }
 
+pub spec fn is_trace_of(ring: Ring, circuit: Str, trace: Trace) -> Bool {
+  trace.circuit == circuit and any start in 0..ring.nodes.size { is_true_to(ring, start, trace) }
+}
+
+pub spec fn is_added(ring: Ring, circuit: Str) -> Bool {
+  any node in ring.nodes, each in node.mappings { each.kind is :add and each.circuit == circuit }
+}
+
+pub spec fn visits_no_node_twice(trace: Trace) -> Bool {
+  every i in 0..trace.hops.size, j in 0..=i { trace.hops[i].to != trace.hops[j].from }
+}
+
 // The harm to avoid: a trace that sends an engineer round in circles.
-pub proof fn no_node_is_visited_twice(ring: Ring, start: Size, trace: Trace) {
-  require is_true_to(ring, start, trace)
-  require every a in 0..ring.nodes.size, b in 0..a { ring.nodes[a].name != ring.nodes[b].name }
-  claim every i in 0..trace.hops.size, j in 0..=i { trace.hops[i].to != trace.hops[j].from }
+pub proof fn no_node_is_visited_twice(ring: Ring, trace: Trace) {
+  require is_trace_of(ring, trace.circuit, trace), has_distinct_names(ring)
+  claim visits_no_node_twice(trace)
 }
 
 pub data UnsoundRing {}
@@ -75,14 +86,9 @@ pub data UnsoundRing {}
 // Returns none if no node adds the circuit. It can only fail on a ring that `wiring.check` refuses.
 pub fn trace(ring: Ring, circuit: Str) -> Trace? {
   claim if is_sound(ring) { succeeds }
-  claim if succeeds {
-    (result is none) == every node in ring.nodes, each in node.mappings {
-      each.kind is not :add or each.circuit != circuit
-    }
-  }
-
+  claim if succeeds { (result is not none) == is_added(ring, circuit) }
   claim if succeeds and is_sound(ring) and result is some(found) {
-    found.circuit == circuit and any start in 0..ring.nodes.size { is_true_to(ring, start, found) }
+    is_trace_of(ring, circuit, found)
   }
 
   claim never panics
