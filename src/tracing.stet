@@ -1,4 +1,6 @@
 // Follows a circuit from its add to its drop.
+part proofs/tracing
+
 import json { Json }
 import ./layout { Name, Slot }
 import ./ring { Circuit, Direction, Mapping, Node, Ring }
@@ -79,6 +81,34 @@ pub spec fn visits_no_node_twice(trace: Trace) -> Bool {
 pub proof fn no_node_is_visited_twice(ring: Ring, trace: Trace) {
   require is_trace_of(ring, trace.circuit, trace), has_distinct_names(ring)
   claim visits_no_node_twice(trace)
+}
+
+// Another harm: two customers' traffic in one slot.
+pub proof fn no_slot_carries_two_circuits(ring: Ring, a: Trace, b: Trace) {
+  require is_sound(ring), has_distinct_names(ring)
+  require is_trace_of(ring, a.circuit, a), is_trace_of(ring, b.circuit, b)
+  claim every hop in a.hops, other in b.hops {
+    if a.direction == b.direction and hop.from == other.from and hop.slot == other.slot {
+      a.circuit == b.circuit
+    }
+  }
+}
+
+// And a third: a trace that shows one drop, while the maps also lead to a second.
+pub proof fn a_circuit_has_one_trace(ring: Ring, a: Trace, b: Trace) {
+  require is_sound(ring), is_trace_of(ring, a.circuit, a), is_trace_of(ring, a.circuit, b)
+  claim a == b
+
+  prove every start in 0..ring.nodes.size, other in 0..ring.nodes.size {
+    if is_true_to(ring, start, a) and is_true_to(ring, other, b) { a == b }
+  } by {
+    prove connects(ring.nodes[start], a.circuit, a.direction, none, a.hops[0].slot)
+    prove connects(ring.nodes[other], a.circuit, b.direction, none, b.hops[0].slot)
+    prove start == other and a.direction == b.direction
+    first_hops_agree(ring, start, a, b, min(a.hops.size, b.hops.size))
+    prove a.hops.size == b.hops.size
+    prove a.hops == b.hops
+  }
 }
 
 pub data UnsoundRing {}
