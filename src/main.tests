@@ -245,12 +245,73 @@ test "a spreadsheet neither runs nor converts a circuit's name" {
   })
 }
 
+fn ring_json(name: Str, nodes: List<Text>, slots: Int) -> Text {
+  json.object().put("name", name).put("nodes", nodes).put("slots", slots).finish()
+}
+
+test "a westward circuit's CSV names the right neighbours, past the end of the list too" {
+  with_server(() => {
+    admin = set_up_metro()
+    expect push_all(admin, [
+      ("b", [add("w", :west, 3), drop("e", :east, 6)]),
+      ("a", [through("w", :west, 3, 9), through("e", :east, 4, 6)]),
+      ("d", [through("w", :west, 9, 5), add("e", :east, 4)]),
+      ("c", [drop("w", :west, 5)]),
+    ]).status() == 204
+
+    expect admin.get("/rings/metro/export.csv").body
+      == "\u{feff}node,kind,circuit,direction,from,in_slot,to,out_slot\r\n"
+        + "a,through,w,west,b,3,d,9\r\n"
+        + "a,through,e,east,d,4,b,6\r\n"
+        + "b,add,w,west,,,a,3\r\n"
+        + "b,drop,e,east,a,6,,\r\n"
+        + "c,drop,w,west,d,5,,\r\n"
+        + "d,through,w,west,a,9,c,5\r\n"
+        + "d,add,e,east,,,a,4\r\n"
+
+    expect admin.get("/rings/metro/trace.csv?circuit=w").body
+      == "\u{feff}circuit,direction,hop,from,to,slot\r\n"
+        + "w,west,1,b,a,3\r\n"
+        + "w,west,2,a,d,9\r\n"
+        + "w,west,3,d,c,5\r\n"
+  })
+}
+
+test "a spreadsheet doesn't convert a node's name in any column, and JSON has it exactly" {
+  with_server(() => {
+    admin = log_in("root")
+    expect admin.post("/rings", ring_json("metro", ["007", "1E5", "3-4"], 63)).status() == 201
+    maps: List<(Str, List<Mapping>)> = [
+      ("007", [add("x", :west, 1)]),
+      ("1E5", [drop("x", :west, 2)]),
+      ("3-4", [through("x", :west, 1, 2)]),
+    ]
+
+    expect push_all(admin, maps).status() == 204
+    expect cells(admin, "export.csv") == [
+      "'007|add|x|west|||'3-4|1",
+      "'1E5|drop|x|west|'3-4|2||",
+      "'3-4|through|x|west|'007|1|'1E5|2",
+    ]
+
+    expect cells(admin, "trace.csv?circuit=x") == ["x|west|1|'007|'3-4|1", "x|west|2|'3-4|'1E5|2"]
+    expect admin.get("/rings/metro/export").body
+      == `{"name":"metro","slots":63,` + maps_of(maps)[1..]
+    expect admin.get("/rings/metro/trace?circuit=x").json_at("hops")
+      == `[{"from":"007","to":"3-4","slot":1},{"from":"3-4","to":"1E5","slot":2}]`
+  })
+}
+
+// The rows below the heading, as a reader sees them once any quotes are gone.
+fn cells(client: TestClient, path: Str) -> List<Text> {
+  csv.rows(client.get("/rings/metro/{path}").body, ',')[1..].map(row => row.join("|"))
+}
+
 test "exports and long traces are compressed for a client that asks" {
   with_server(() => {
     admin = log_in("root")
     names = List.filled_by(60, at => "node-number-{at}")
-    ring = json.object().put("name", "metro").put("nodes", names).put("slots", 63).finish()
-    expect admin.post("/rings", ring).status() == 201
+    expect admin.post("/rings", ring_json("metro", names, 63)).status() == 201
 
     var maps: List<(Str, List<Mapping>)> = [(names[0], [add("x", :east, 1)])]
     for at in 1..59 { maps.push((names[at], [through("x", :east, at, at + 1)])) }
