@@ -50,6 +50,47 @@ test "a ring needs a plain name, two different nodes and a slot" {
   })
 }
 
+fn ring_json(name: Str, nodes: List<Text>, slots: Int) -> Text {
+  json.object().put("name", name).put("nodes", nodes).put("slots", slots).finish()
+}
+
+test "a ring has 2 to 256 nodes, and 1 to 65,535 slots" {
+  with_server(() => {
+    admin = log_in("root")
+    for (nodes, slots, status) in [
+      (1, 1, 400),
+      (2, 1, 201),
+      (256, 65_535, 201),
+      (257, 1, 400),
+      (2, 65_536, 400),
+    ] {
+      // With the longest names, so that the largest ring is known to fit in a request.
+      names = List.filled_by(nodes, at => at.zero_pad(64))
+      name = "{nodes}-{slots}"
+      expect admin.post("/rings", ring_json(name, names, slots)).status() == status
+      expect admin.get("/rings/{name}/export").status() == if status == 201 { 200 } else { 404 }
+    }
+  })
+}
+
+test "a ring's or a node's name is 1 to 64 plain characters, and case matters" {
+  with_server(() => {
+    admin = log_in("root")
+    longest = "n".repeat(64)
+    for name in ["n", "N", "7", "n.-_9", longest[..]] {
+      expect admin.post("/rings", ring_json(name, [name, "a", "A"], 1)).status() == 201
+      expect admin.put("/rings/{name}/nodes/{name}", map_of([])).status() == 204
+    }
+
+    for name in ["", "{longest}n"[..], ".n", "-n", "_n", "n n", "n/n", "n\n", "nö"] {
+      expect admin.post("/rings", ring_json(name, ["a", "b"], 1)).status() == 400
+      expect admin.post("/rings", ring_json("new", ["a", name], 1)).status() == 400
+    }
+
+    expect admin.get("/rings").int_at("rings.size") == 5
+  })
+}
+
 // Creates the ring "metro", and returns the admin.
 fn set_up_metro() -> TestClient {
   admin = log_in("root")
@@ -155,6 +196,50 @@ test "a malformed mapping is refused" {
   })
 }
 
+// Has node a drop `circuit`, which needn't be a valid name.
+fn push_drop(client: TestClient, circuit: Str, slot: Int) -> Reply {
+  mapping = map_of([drop("?", :east, 1)]).replace(":1", ":{slot}")
+  client.put("/rings/metro/nodes/a", mapping.replace(`"?"`, json.quote(circuit)))
+}
+
+test "a circuit's name is 1 to 100 bytes, with no control characters" {
+  with_server(() => {
+    admin = set_up_metro()
+    (longest, longest_wide) = ("x".repeat(100), "ö".repeat(50))
+    for circuit in ["x", " ~", longest[..], longest_wide[..]] {
+      expect push_drop(admin, circuit, 1).status() == 204
+      expect admin.get("/rings/metro/nodes/a").text_at("mappings.0.circuit") == circuit
+    }
+
+    before = stored_maps(admin)
+    for circuit in ["", "{longest}x"[..], "{longest_wide}x"[..], "x\u{0}", "x\u{1f}", "x\u{7f}"] {
+      expect push_drop(admin, circuit, 1).status() == 400
+    }
+
+    expect stored_maps(admin) == before
+  })
+}
+
+test "circuits whose names differ only in case are different circuits" {
+  with_server(() => {
+    admin = set_up_metro()
+    expect push_all(admin, a_to_c("x", 7)).status() == 204
+    expect push(admin, "c", [drop("X", :east, 7)]).text_at("error") == "misconnected"
+    expect admin.get("/rings/metro/trace?circuit=X").status() == 404
+  })
+}
+
+test "the last slot of the largest span can be used" {
+  with_server(() => {
+    admin = log_in("root")
+    expect admin.post("/rings", ring_json("metro", ["a", "b"], 65_535)).status() == 201
+    expect push_drop(admin, "x", 65_536).status() == 400
+    expect push_drop(admin, "x", 65_535).status() == 204
+    expect push(admin, "b", [add("x", :east, 65_535)]).status() == 204
+    expect admin.get("/rings/metro/trace?circuit=x").int_at("hops.0.slot") == 65_535
+  })
+}
+
 test "of two pushes at once that each fit alone, only one is accepted" {
   with_server(() => {
     admin = set_up_metro()
@@ -243,10 +328,6 @@ test "a spreadsheet neither runs nor converts a circuit's name" {
     trace = admin.get("/rings/metro/trace.csv?circuit={circuit.percent_encode()}")
     expect csv.rows(trace.body, ',')[1][0] == cell
   })
-}
-
-fn ring_json(name: Str, nodes: List<Text>, slots: Int) -> Text {
-  json.object().put("name", name).put("nodes", nodes).put("slots", slots).finish()
 }
 
 test "a westward circuit's CSV names the right neighbours, past the end of the list too" {
