@@ -206,7 +206,7 @@ test "a circuit's name is 1 to 100 bytes, with no control characters" {
   with_server(() => {
     admin = set_up_metro()
     (longest, longest_wide) = ("x".repeat(100), "ö".repeat(50))
-    for circuit in ["x", " ~", longest[..], longest_wide[..]] {
+    for circuit in ["x", " ~", "\u{a0}Ü€", longest[..], longest_wide[..]] {
       expect push_drop(admin, circuit, 1).status() == 204
       expect admin.get("/rings/metro/nodes/a").text_at("mappings.0.circuit") == circuit
     }
@@ -214,6 +214,11 @@ test "a circuit's name is 1 to 100 bytes, with no control characters" {
     before = stored_maps(admin)
     for circuit in ["", "{longest}x"[..], "{longest_wide}x"[..], "x\u{0}", "x\u{1f}", "x\u{7f}"] {
       expect push_drop(admin, circuit, 1).status() == 400
+    }
+
+    for circuit in ["\u{80}", "x\u{85}y", "ö\u{9f}"] {
+      expect push_drop(admin, circuit, 1).status() == 400
+      expect push_all(admin, [("a", []), ("b", [drop(circuit, :east, 1)])]).status() == 400
     }
 
     expect stored_maps(admin) == before

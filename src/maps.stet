@@ -47,8 +47,18 @@ fn push_several(user: OnRing, request: Request, maps: SeveralMaps) -> Response {
   push(user, request, maps.nodes)
 }
 
+// A Circuit only rules out ASCII's control characters. It can't be narrowed, since a name that's
+// already stored has to stay readable.
+fn has_wide_control(circuit: Str) -> Bool {
+  not circuit.is_ascii() and circuit.chars.any(char => char is '\u{80}'..='\u{9f}')
+}
+
 // The check runs inside the change, so two pushes can't each pass against the ring as it was.
 fn push(user: OnRing, request: Request, nodes: [Node]) -> Response {
+  if nodes.any(node => node.mappings.any(mapping => has_wide_control(mapping.circuit))) {
+    fail error.bad_request("a circuit's name can't have control characters")
+  }
+
   database.write(request, user.caller, (state, tx) => {
     state.push(user.ring, nodes, tx.new_id()) catch Fault(fault) {
       Fault { problem, at, other } = fault
