@@ -1,0 +1,58 @@
+"""What the scripts share: starting the built server, calling it, and making large rings."""
+import gzip, json, os, random, subprocess, time, urllib.error, urllib.request
+
+token = None
+
+
+def start():
+    settings = dict(os.environ, ADMIN_NAME="root", ADMIN_PASSWORD="a long password")
+    server = subprocess.Popen([os.environ["PROGRAM"]], env=settings, stdout=subprocess.PIPE)
+    assert server.stdout.readline().startswith(b"ready")
+    return server
+
+
+def log_in():
+    global token
+    token = json.loads(call("POST", "/login", 200, {"name": "root", "password": "a long password"}))["token"]
+
+
+def encode(body):
+    return json.dumps(body, separators=(",", ":")).encode()
+
+
+def call(method, path, status, body=None):
+    headers = {"accept-encoding": "gzip", "content-type": "application/json"}
+    if token:
+        headers["authorization"] = f"Bearer {token}"
+    data = None if body is None else encode(body)
+    request = urllib.request.Request(os.environ["URL"] + path, data, headers, method=method)
+    began = time.monotonic()
+    try:
+        reply = urllib.request.build_opener(urllib.request.ProxyHandler({})).open(request, timeout=120)
+    except urllib.error.HTTPError as refusal:
+        reply = refusal
+    received = reply.read()
+    print(f"{method} {path[:40]}: {len(data or b'')} bytes in, {len(received)} out, {time.monotonic() - began:.2f} s")
+    assert reply.status == status, (reply.status, received[:300])
+    if len(received) > 100_000:
+        assert reply.headers["content-encoding"] == "gzip"
+    return gzip.decompress(received) if reply.headers["content-encoding"] else received
+
+
+def lay(node_count, slots, spans, circuits, name_size):
+    """Lays circuits of `spans` hops, on random free slots. Returns the nodes and the last path."""
+    chance = random.Random(1)
+    nodes = [{"name": f"n{at}", "mappings": []} for at in range(node_count)]
+    free = {(at, step): chance.sample(range(1, slots + 1), slots) for at in range(node_count) for step in (1, -1)}
+    for number in range(circuits):
+        circuit = f"c{number}".ljust(name_size, "x")
+        direction, step = [("east", 1), ("west", -1)][number % 2]
+        at, received, hops = number // 2 % node_count, {}, []
+        for _ in range(spans):
+            slot, ahead = free[at, step].pop(), (at + step) % node_count
+            kind = "through" if received else "add"
+            nodes[at]["mappings"].append(dict(kind=kind, circuit=circuit, direction=direction, **received, out_slot=slot))
+            hops.append({"from": f"n{at}", "to": f"n{ahead}", "slot": slot})
+            at, received = ahead, {"in_slot": slot}
+        nodes[at]["mappings"].append(dict(kind="drop", circuit=circuit, direction=direction, **received))
+    return nodes, circuit, hops
