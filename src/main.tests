@@ -5,9 +5,10 @@ import json
 import tasks
 import server/access_test { Customer }
 import server/request_search
-import server/scenarios { Reply, TestClient, anonymous, as_user, kill, start }
+import server/scenarios { Reply, TestClient, anonymous, as_user, kill, power_loss, start }
+import ./model
 import ./ring { Mapping }
-import ./samples { add, drop, through }
+import ./samples { Few, Run, add, drop, lay, through }
 
 with scenarios
 
@@ -471,6 +472,141 @@ test "only an empty ring is deleted, and a new one of its name starts afresh" {
 
     expect admin.post("/rings", metro.replace("63", "12")).status() == 201
     expect holder.get("/rings/metro/export").int_at("slots") == 12
+  })
+}
+
+test "a push and a deletion at once don't both succeed" {
+  with_server(() => {
+    admin = set_up_metro()
+    statuses = simulate(only: [], () => tasks.map_index(2, i => {
+      if i == 0 {
+        push_all(admin, a_to_c("x", 7)).status()
+      } else {
+        admin.delete("/rings/metro").status()
+      }
+    }))
+
+    expect statuses == [204, 409] or statuses == [404, 204]
+    expect (admin.get("/rings/metro/trace?circuit=x").status() == 200) == (statuses[0] == 204)
+  })
+}
+
+test "pushes to different nodes at once are all kept" {
+  with_server(() => {
+    admin = set_up_metro()
+    nodes = ["a", "b", "c", "d"]
+    statuses = simulate(only: [], () => tasks.map_index(4, i => {
+      push(admin, nodes[i], [drop(nodes[i], :east, 1)]).status()
+    }))
+
+    expect statuses == [204, 204, 204, 204]
+    expect stored_maps(admin) == nodes.map(node => map_of([drop(node, :east, 1)]))
+  })
+}
+
+// One ring's name begins with the other's, and their nodes have the same names.
+type RingName = metro | metro2
+
+type Action =
+  | lay_circuit(Run)  // Pushes just the nodes that the run is added to.
+  | lay_at_one_node(Few, Run)
+  | clear_node(Few)
+  | clear_all
+  | delete_and_create
+  | crash
+
+type Actions = List<(RingName, Action)> where it.size <= 12
+
+const node_names: List<Text> = ["a", "b", "c", "d"]
+
+// Takes `action` on the server, and on `maps` if the model allows it. Returns whether it did.
+fn act(admin: TestClient, ring: Str, edit maps: List<List<Mapping>>, action: Action) -> Bool {
+  var wanted = copy maps
+  reply = match action {
+    :lay_circuit(run) => {
+      for at, added in lay(4, [run]) { wanted[at].extend(added) }
+      changed = List.filled_by(4, at => at).filter(at => wanted[at] != maps[at]).reversed()
+      body = maps_of(changed.map(at => (node_names[at][..], copy wanted[at])))
+      admin.patch("/rings/{ring}/nodes", body)
+    }
+    :lay_at_one_node(at, run) => {
+      wanted[at] = lay(4, [run])[at] + maps[at]
+      admin.put("/rings/{ring}/nodes/{node_names[at]}", map_of(wanted[at]))
+    }
+    :clear_node(at) => {
+      wanted[at].clear()
+      admin.put("/rings/{ring}/nodes/{node_names[at]}", map_of([]))
+    }
+    :clear_all => {
+      wanted = lay(4, [])
+      admin.patch("/rings/{ring}/nodes", maps_of(named(wanted)))
+    }
+    :delete_and_create => {
+      is_empty = maps.all(mappings => mappings.is_empty())
+      expect admin.delete("/rings/{ring}").status() == if is_empty { 204 } else { 409 }
+      expect admin.post("/rings", ring_json(ring, node_names, 3)).status()
+        == if is_empty { 201 } else { 409 }
+      return is_empty
+    }
+    :crash => {
+      power_loss()
+      start([])
+      return false
+    }
+  }
+
+  fits = model.accepts(wanted, 3)
+  expect reply.status() == if fits { 204 } else { 409 }
+  if fits { maps = wanted }
+  fits
+}
+
+fn named(maps: [List<Mapping>]) -> List<(Str, List<Mapping>)> {
+  List.filled_by(4, at => (node_names[at][..], copy maps[at]))
+}
+
+fn expect_traces(admin: TestClient, ring: Str, maps: [List<Mapping>]) {
+  for circuit in ["c0", "c1", "c2", "c3"] {
+    hops = model.path(maps, circuit).map(((from, to, slot)) => {
+      json.object()
+        .put("from", node_names[from])
+        .put("to", node_names[to])
+        .put("slot", slot)
+        .finish()
+    })
+
+    trace = admin.get("/rings/{ring}/trace?circuit={circuit}")
+    if hops.is_empty() {
+      expect trace.status() == 404
+    } else {
+      expect trace.json_at("hops") == "[{hops.join(",")}]"
+    }
+  }
+}
+
+test "the server agrees with the model, through pushes, deletions and power failures" (
+  actions: Actions,
+) {
+  set_time_limit(120s)
+  with_server(() => {
+    admin = log_in("root")
+    var maps = List.filled(2, lay(4, [])), etags = List<Text>()
+    for ring in RingName.all {
+      expect admin.post("/rings", ring_json(ring.name, node_names, 3)).status() == 201
+      etags.push(admin.get("/rings/{ring.name}/export").header("etag"))
+    }
+
+    for (target, action) in actions {
+      was_taken = act(admin, target.name, edit maps[Int(target)], action)
+      expect_traces(admin, target.name, maps[Int(target)])
+      for at, ring in RingName.all {
+        export = admin.get("/rings/{ring.name}/export")
+        expect export.body
+          == `{"name":"` + ring.name + `","slots":3,` + maps_of(named(maps[at]))[1..]
+        expect (export.header("etag") != etags[at]) == (was_taken and ring == target)
+        etags[at] = export.header("etag")
+      }
+    }
   })
 }
 

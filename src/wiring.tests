@@ -1,3 +1,4 @@
+import ./model
 import ./samples { Few, Run, add, drop, lay, ring_of, through }
 
 // The problem and the node that it's reported at, or "sound".
@@ -65,44 +66,10 @@ test "nothing comes back to a node, whether or not it was added" {
   expect verdict([[pass], [through("x", :east, 2, 1), drop("x", :east, 1)], [pass]]) == "loops at b"
 }
 
-// The rules in the spec's words, checked slowly. It shares nothing with `check`.
-fn model_accepts(maps: [List<Mapping>], slots: Int) -> Bool {
-  everything = maps.flat_map(mappings => copy mappings)
-  for at, mappings in maps {
-    for mapping in mappings {
-      same_way = mappings.filter(other => other.direction == mapping.direction)
-      if mapping.in_slot is some(slot) {
-        if slot > slots or same_way.count(other => other.in_slot == slot) > 1 { return false }
-      }
-
-      if mapping.out_slot is some(slot) {
-        if slot > slots or same_way.count(other => other.out_slot == slot) > 1 { return false }
-      }
-
-      adds = everything.count(other => other.kind is :add and other.circuit == mapping.circuit)
-      if adds > 1 or not model_arrives(maps, [at], mapping) { return false }
-    }
-  }
-
-  true
-}
-
-fn model_arrives(maps: [List<Mapping>], visited: [Int], mapping: Mapping) -> Bool {
-  if mapping.kind is :drop { return true }
-  step = if mapping.direction is :east { 1 } else { -1 }
-  next = (visited[visited.size - 1] + step).floor_mod(maps.size)
-  not visited.has(next) and maps[next].any(other => {
-    other.direction == mapping.direction
-      and other.in_slot == mapping.out_slot
-      and other.circuit == mapping.circuit
-      and model_arrives(maps, visited + [next], other)
-  })
-}
-
 test "agrees with the model on circuits that are laid at random" (extra: Few, runs: List<Run>) {
   for count in 0..=min(runs.size, 5) {
     maps = lay(2 + extra, runs[..count])
-    expect (verdict(maps) == "sound") == model_accepts(maps, 9)
+    expect (verdict(maps) == "sound") == model.accepts(maps, 9)
   }
 }
 
@@ -130,7 +97,7 @@ test "agrees with the model on every ring of three nodes, where one has up to tw
         for extra in singles {
           var maps: List<List<Mapping>> = [a, b, c]
           maps[crowded].extend(extra)
-          expect (verdict(maps) == "sound") == model_accepts(maps, 9)
+          expect (verdict(maps) == "sound") == model.accepts(maps, 9)
         }
       }
     }
