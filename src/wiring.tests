@@ -1,9 +1,14 @@
 import ./model
 import ./samples { Few, Run, add, drop, lay, ring_of, through }
 
-// The problem and the node that it's reported at, or "sound".
+// The problem and the node that it's reported at, or "sound". It also expects the fault to be real.
 fn verdict(maps: [List<Mapping>]) -> Text {
-  check(ring_of(maps)) catch fault { return "{fault.problem.name} at {fault.at.node}" }
+  ring = ring_of(maps)
+  check(ring) catch fault {
+    expect is_real(fault, ring)
+    return "{fault.problem.name} at {fault.at.node}"
+  }
+
   "sound"
 }
 
@@ -64,6 +69,57 @@ test "nothing comes back to a node, whether or not it was added" {
   expect verdict([[pass], [pass], [pass]]) == "loops at a"
   expect verdict([[pass], [add("x", :east, 1), drop("x", :east, 1)], [pass]]) == "loops at b"
   expect verdict([[pass], [through("x", :east, 2, 1), drop("x", :east, 1)], [pass]]) == "loops at b"
+}
+
+// Whether the mappings that `fault` blames are in the ring, and really have its problem.
+fn is_real(fault: Fault, ring: Ring) -> Bool {
+  blamed = fault.at.mapping
+  at = ring.nodes.find_where(node => node.name == fault.at.node) else return false
+  if not ring.nodes[at].mappings.has(blamed) { return false }
+  step = if blamed.direction is :east { 1 } else { -1 }
+  next = ring.nodes[(at + step).floor_mod(ring.nodes.size)]
+  receivers =
+    next.mappings.filter(it => it.direction == blamed.direction and it.in_slot == blamed.out_slot)
+
+  other = fault.other else return match fault.problem {
+    :no_such_slot => max(blamed.in_slot else 1, blamed.out_slot else 1) > ring.slots
+    :not_expected => blamed.kind is not :drop and receivers.is_empty()
+    :loops => comes_back(ring, at, blamed)
+    :received_twice | :sent_twice | :added_twice | :misconnected => false
+  }
+
+  // A mapping only clashes with its like if the node has it twice.
+  holder = ring.nodes.first_where(node => node.name == other.node) else return false
+  needed = if other == fault.at { 2 } else { 1 }
+  on_same_span = other.node == fault.at.node and other.mapping.direction == blamed.direction
+  holder.mappings.count(it => it == other.mapping) >= needed and match fault.problem {
+    :received_twice =>
+      on_same_span and blamed.kind is not :add and other.mapping.in_slot == blamed.in_slot
+    :sent_twice =>
+      on_same_span and blamed.kind is not :drop and other.mapping.out_slot == blamed.out_slot
+    :added_twice =>
+      blamed.kind is :add and other.mapping.kind is :add and other.mapping.circuit == blamed.circuit
+    :misconnected => other.node == next.name
+      and receivers.has(other.mapping)
+      and other.mapping.circuit != blamed.circuit
+    :no_such_slot | :not_expected | :loops => false
+  }
+}
+
+// Whether every other node passes on what `first` sends, so that it returns to node `start`.
+fn comes_back(ring: Ring, start: Int, first: Mapping) -> Bool {
+  step = if first.direction is :east { 1 } else { -1 }
+  var slot = first.out_slot
+  for spans in 1..ring.nodes.size {
+    node = ring.nodes[(start + spans * step).floor_mod(ring.nodes.size)]
+    passed = node.mappings.first_where(it => {
+      it.kind is :through and it.direction == first.direction and it.in_slot == slot
+    })
+
+    slot = passed?.out_slot else return false
+  }
+
+  true
 }
 
 test "agrees with the model on circuits that are laid at random" (extra: Few, runs: List<Run>) {
