@@ -28,8 +28,13 @@ pub OnRing is verbs.Caller<Text> {
 
   fn admit(take by: http.SignedIn<Text>, given: InPath, edit _tx: verbs.NoDatabase) -> OnRing {
     everyone = database.members()
-    if everyone.get(by.id) is none and api_keys.team_of(everyone, by) != given.ring {
-      fail error.forbidden("that key is for another ring", code: "wrong_ring")
+    if everyone.get(by.id) is none {
+      // They were signed in before their body arrived, which may have been minutes ago.
+      ring = api_keys.team_of(everyone, by)
+        else fail error.new(401, "that key or account has ended", code: "ended")
+      if ring != given.ring {
+        fail error.forbidden("that key is for another ring", code: "wrong_ring")
+      }
     }
 
     OnRing { caller: by, ring: given.ring }

@@ -5,7 +5,8 @@ import json
 import tasks
 import server/access_test { Customer }
 import server/request_search
-import server/scenarios { Reply, TestClient, anonymous, as_user, kill, power_loss, start }
+import server/scenarios { Reply, TestClient, anonymous, as_user, kill, power_loss, start, wait }
+import server/two_worlds
 import ./model
 import ./ring { Mapping }
 import ./samples { Few, Run, add, drop, lay, through }
@@ -750,6 +751,116 @@ test "a key ends when it's revoked, its maker is removed or its ring is deleted"
     expect admin.delete("/rings/metro").status() == 204
     expect admin.post("/rings", metro).status() == 201
     expect scripts.map(script => push(script, "a", []).status()) == [401, 401, 401]
+  })
+}
+
+test "a key outlasts its maker's password and session, and only its own ring revokes it" {
+  with_server(() => {
+    admin = set_up_metro()
+    expect admin.post("/rings", metro.replace("metro", "rural")).status() == 201
+    (planner, _) = hire(admin, "pat", "planner")
+    (script, id) = new_script(planner, "metro")
+
+    change = `{"old_password":"pat password","new_password":"known only to him"}`
+    renewed = as_user("pat").with_login(planner.post("/me/password", change))
+    expect renewed.post("/logout", "").status() == 204
+    expect renewed.get("/rings/metro/export").status() == 401
+
+    expect admin.delete("/rings/rural/keys/{id}").status() == 404
+    expect admin.delete("/rings/rural").status() == 204
+    expect push(script, "a", []).status() == 204
+  })
+}
+
+test "someone who is removed loses their keys to every ring" {
+  with_server(() => {
+    admin = log_in("root")
+    (planner, id) = hire(admin, "pat", "planner")
+    rings = ["metro", "rural", "urban"]
+    for ring in rings {
+      expect planner.post("/rings", metro.replace("metro", ring)).status() == 201
+    }
+
+    scripts = rings.map(ring => new_script(planner, ring).0)
+
+    expect admin.delete("/people/{id}").status() == 204
+    for at, script in scripts {
+      expect script.get("/rings/{rings[at]}/export").status() == 401
+    }
+  })
+}
+
+test "a push that's still arriving when its key ends changes nothing" {
+  with_server(() => {
+    admin = set_up_metro()
+    (script, id) = new_script(admin, "metro")
+    is_revoked = each(true, false)
+    statuses = tasks.map_index(2, i => {
+      if i == 0 {
+        return push_all(script.with_slow_body(20s), a_to_c("x", 7)).status()
+      }
+
+      wait(10s)
+      if is_revoked { return admin.delete("/rings/metro/keys/{id}").status() }
+      status = admin.delete("/rings/metro").status()
+      expect admin.post("/rings", metro).status() == 201
+      status
+    })
+
+    expect statuses == [401, 204]
+    expect stored_maps(admin) == List.filled(4, map_of([]))
+  })
+}
+
+test "a key that's being made doesn't outlast its maker or its ring" {
+  with_server(() => {
+    admin = set_up_metro()
+    (planner, id) = hire(admin, "pat", "planner")
+    path = each("/people/{id}", "/rings/metro")
+    replies = simulate(only: [], () => tasks.map_index(2, i => {
+      if i == 0 { request_key(planner, "metro") } else { admin.delete(path) }
+    }))
+
+    expect replies[1].status() == 204
+    _ = admin.post("/rings", metro)
+    expect admin.get("/rings/metro/keys").int_at("keys.size") == 0
+  })
+}
+
+test "a ring has at most 1,000 keys" {
+  set_time_limit(120s)
+  with_server(() => {
+    admin = set_up_metro()
+    for _ in 0..1_000 {
+      expect request_key(admin, "metro").status() == 201
+      wait(1m)  // Passwords can only be tried so often.
+    }
+
+    expect request_key(admin, "metro").status() == 409
+    expect admin.get("/rings/metro/keys").int_at("keys.size") == 1_000
+  })
+}
+
+test "a guest or another ring's key can't tell what a ring holds, or that it exists" {
+  hides_ring = each(true, false)
+  two_worlds.run(with_server, worlds => {
+    admin = log_in("root")
+    expect admin.post("/rings", metro.replace("metro", "rural")).status() == 201
+    (script, _) = new_script(admin, "rural")
+    if not hides_ring { expect admin.post("/rings", metro).status() == 201 }
+    _ = worlds.secretly(owner: admin, outsiders: [script, anonymous()], () => {
+      if hides_ring { admin.post("/rings", metro) } else { push_all(admin, a_to_c("x", 7)) }
+    })
+
+    // The same names in the script's own ring mustn't clash with the hidden ones.
+    expect script.patch("/rings/rural/nodes", maps_of(a_to_c("x", 8))).status() == 204
+    for ring in ["metro", "rural"] {
+      for outsider in [script, anonymous()] {
+        _ = outsider.put("/rings/{ring}/nodes/c", map_of([drop("y", :east, 7)]))
+      }
+
+      worlds.also_get(["/rings/{ring}/trace?circuit=x", "/rings/{ring}/trace.csv?circuit=x"])
+    }
   })
 }
 
