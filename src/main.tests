@@ -430,6 +430,21 @@ test "an export isn't sent again until the ring changes" {
   })
 }
 
+test "no shared cache may keep an export, and a client has to ask before it reuses one" {
+  with_server(() => {
+    admin = set_up_metro()
+    path = each("/rings/metro/export", "/rings/metro/export.csv")
+    full = admin.get(path)
+    for reply in [full, admin.with_header("if-none-match", full.header("etag")).get(path)] {
+      expect reply.header("cache-control") == "private, no-cache"
+      expect reply.header("vary").lower_ascii().contains("accept-encoding")
+    }
+
+    // Knowing the ETag is no way in.
+    expect anonymous().with_header("if-none-match", full.header("etag")).get(path).status() == 401
+  })
+}
+
 test "an export during a push shows the ring before it or after it" {
   with_server(() => {
     admin = set_up_metro()
@@ -635,6 +650,9 @@ test "engineers push maps, planners also set up rings, and admins also manage pe
     expect planner.post("/people", `{"name":"al","password":"al password","role":"admin"}`).status()
       == 403
     expect admin.get("/people").contains(`"name":"pat","role":"planner"`)
+
+    (second_admin, _) = hire(admin, "al", "admin")
+    expect second_admin.delete("/people/{engineer_id}").status() == 204
   })
 }
 
@@ -718,12 +736,25 @@ test "a key reads and pushes to its own ring, and does nothing else" {
   })
 }
 
+test "a key doesn't open a ring whose name is only like its own" {
+  with_server(() => {
+    admin = set_up_metro()
+    (script, _) = new_script(admin, "metro")
+    for ring in ["metro2", "metr", "Metro", "metro."] {
+      expect admin.post("/rings", metro.replace("metro", ring)).status() == 201
+      expect script.get("/rings/{ring}/export").status() == 403
+      expect script.put("/rings/{ring}/nodes/a", map_of([])).status() == 403
+    }
+  })
+}
+
 test "a key takes a planner, their password and a ring, and is shown once" {
   with_server(() => {
     admin = set_up_metro()
     (engineer, _) = hire(admin, "eve", "engineer")
     expect request_key(engineer, "metro").status() == 403
     expect request_key(admin, "rural").status() == 404
+    expect admin.get("/rings/rural/keys").status() == 404
     expect admin.post("/rings/metro/keys", `{"label":"a","password":"a wrong guess"}`).status()
       == 403
 
