@@ -27,6 +27,13 @@ pub OnRing is verbs.Caller<Text> {
   checks = ["person or the ring's key"]
 
   fn admit(take by: http.SignedIn<Text>, given: InPath, edit _tx: verbs.NoDatabase) -> OnRing {
+    // Only a member, or a key whose team is this very ring, is let in.
+    claim if succeeds {
+      result.ring == given.ring
+        and (members.Members.get(_, by.id) returned some(_)
+          or (last api_keys.team_of(_, by) returned some(team) and team == given.ring))
+    }
+
     everyone = database.members()
     if everyone.get(by.id) is none {
       // They were signed in before their body arrived, which may have been minutes ago.
