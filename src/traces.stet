@@ -60,6 +60,8 @@ fn trace_stored(state: State, name: Str, circuit: Str) -> Trace {
 
   ring = state.ring(name)
   found = tracing.trace(ring, circuit) else fail error.not_found("no node adds that circuit")
+
+  // A trace is less than a lap, and `State.ring` gives nodes whose names differ.
   prove if state.is_valid() { visits_no_node_twice(found) } by {
     tracing.no_node_is_visited_twice(ring, found)
   }

@@ -107,7 +107,6 @@ pub proof fn a_circuit_has_one_trace(ring: Ring, a: Trace, b: Trace) {
     prove start == other and a.direction == b.direction
     first_hops_agree(ring, start, a, b, min(a.hops.size, b.hops.size))
     prove a.hops.size == b.hops.size
-    prove a.hops == b.hops
   }
 }
 

@@ -34,6 +34,7 @@ pub fn check(ring: Ring) {
   check_adds(ring)
 
   for at, node in ring.nodes {
+    // Each mapping so far was followed to its drop, or is left to the one that feeds it.
     invariant every done in 0..at, each in ring.nodes[done].mappings {
       is_covered(ring, done, each)
     }

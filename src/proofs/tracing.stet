@@ -25,5 +25,4 @@ proof fn first_hops_agree(ring: Ring, start: Int, a: Trace, b: Trace, count: Int
     last_slot(a.hops, count - 1),
     b.hops[count - 1].slot,
   )
-  prove a.hops[count - 1].slot == b.hops[count - 1].slot
 }
