@@ -843,6 +843,24 @@ test "a push that's still arriving when its key ends changes nothing" {
   })
 }
 
+test "a push that's still arriving when its sender is removed changes nothing" {
+  with_server(() => {
+    admin = set_up_metro()
+    (engineer, id) = hire(admin, "eve", "engineer")
+    statuses = tasks.map_index(2, i => {
+      if i == 0 {
+        return push_all(engineer.with_slow_body(20s), a_to_c("x", 7)).status()
+      }
+
+      wait(10s)
+      admin.delete("/people/{id}").status()
+    })
+
+    expect statuses == [401, 204]
+    expect stored_maps(admin) == List.filled(4, map_of([]))
+  })
+}
+
 test "a key that's being made doesn't outlast its maker or its ring" {
   with_server(() => {
     admin = set_up_metro()
