@@ -65,23 +65,42 @@ the same slot of a span in one direction, no circuit is added twice, and whateve
 expected as that same circuit by each node on its way, and is dropped before it comes back round.
 src/soundness.stet says that exactly.
 
-Proved, for every ring:
+Proved of the stored rings (src/state.stet, src/wiring.stet):
 - The check accepts every sound ring, and no other.
+- A push is accepted just when its ring and nodes exist, and the ring that it would leave is sound
+  and has at most a million mappings. The nodes that it names then have exactly the mappings that
+  were sent, in order, and every other node and ring is as it was. A refused push changes nothing.
+- Every stored ring is sound after every change, by any route, including one that's added later.
+- A ring keeps its nodes and slots. A new one starts empty, and only an empty one is deleted.
 - In a sound ring, whatever a node sends is received by its neighbour, and never as another circuit.
-- A push that succeeds leaves its ring sound, and one that fails changes nothing. That takes the
-  store's tables on trust.
-- In a sound ring, every circuit that's added has a trace. It starts at the add, follows the stored
-  mappings span by span, and ends at a drop, without visiting a node twice.
 
-Checked at run time, on every change: a ring keeps its nodes and slots, and its ETag changes with
-its maps.
+Proved of their traces (src/traces.stet, src/tracing.stet):
+- A circuit has a trace just when a node of the stored ring adds it.
+- The trace starts at the add, follows the stored mappings span by span, and ends at a drop, without
+  visiting a node twice. The mappings allow no other trace of that circuit.
+- Two circuits' traces never use the same slot of a span in one direction.
+
+Proved of access (src/access.stet): the check in front of pushes, maps, traces and exports lets in
+only a member, or a key for that very ring.
+
+Where the proofs stop:
+- They take Stet's libraries on trust, including the store's tables and who is signed in.
+- They begin with a push that has been read, and end at a ring or a trace as a value. A push that
+  fits can still be refused for its size, for a name, or because the server is out of time or room.
+- Soundness is proved from an empty server on. Stored rings aren't checked again at startup.
+
+Checked at run time: the limits on names, nodes and slots, including that a ring's nodes have
+different names, as a request is read; and on every change, that a ring's ETag changes with its maps.
 
 Only tested:
-- That a push stores just the mappings that were sent, leaves other nodes and rings alone, and names
-  the right fault when it's refused.
+- That the routes pass on what was sent, and answer with the right status. The whole server is
+  compared with a slow model, through pushes, deletions and power failures.
+- That a refusal blames mappings that really have its problem.
 - The JSON, CSV and gzip that are sent, and that an export shows one moment.
-- Who may call each route, and when a key ends.
+- Who may call each route, when a key ends, and that a guest or another ring's key can't tell from
+  any reply what a ring holds, or that it exists. Timing isn't tested.
 - That pushes stay whole through races, crashes and disk faults, and an accepted one is kept.
+- That a push that's too large gets 413 and changes nothing, in the built server.
 - Rings of a million mappings, in the built server. Each push checks its whole ring while other
   writes wait, which took about 0.25 s at 400,000 mappings and 0.6 s at a million. An export of a
   million took about 1 s.
