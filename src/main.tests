@@ -2,6 +2,7 @@
 import csv
 import gzip
 import json
+import net
 import tasks
 import server/access_test { Customer }
 import server/request_search
@@ -956,5 +957,44 @@ test "a push may take minutes to arrive over a slow link" {
   with_server(() => {
     slow = set_up_metro().with_slow_body(5m).with_timeout(10m)
     expect push_all(slow, a_to_c("x", 7)).status() == 204
+  })
+}
+
+// A tunnel or a slow client takes in this much at once, and then no more until it has passed it on.
+const link_buffer = 128 << 10
+
+// Asks for `path`, and reads the response as such a link would, with `pause` after each bufferful.
+// Returns its body as it was framed, or as much as arrived before the server hung up.
+fn download(client: TestClient, path: Str, pause: Duration) -> Text {
+  headers = client.headers.map(((name, value)) => "{name}: {value}\r\n").join("")
+  link = net.connect("127.0.0.1", scenarios.port)
+  link.add("GET {path} HTTP/1.1\r\nhost: localhost\r\nconnection: close\r\n{headers}\r\n")
+  var response = List<u8>(), pauses = 0
+  while (link.next() catch _ { none }) is some(bytes) {
+    response.extend(bytes)
+    if response.size >= (pauses + 1) * link_buffer {
+      wait(pause)
+      pauses += 1
+    }
+  }
+
+  text = response.utf8_lossy()
+  expect text.starts_with("HTTP/1.1 200")
+  text.cut_text("\r\n\r\n").1 else ""
+}
+
+// Fills node a of "metro" with several bufferfuls of mappings, and returns the admin.
+fn set_up_large_metro() -> TestClient {
+  admin = log_in("root")
+  expect admin.post("/rings", ring_json("metro", ["a", "b"], 3_000)).status() == 201
+  drops = List.filled_by(3_000, at => drop(at.zero_pad(100), :east, at + 1))
+  expect push(admin, "a", drops).status() == 204
+  admin
+}
+
+test "an export arrives whole over a 9,600 bit/s link" {
+  with_server(() => {
+    (admin, path) = (set_up_large_metro(), "/rings/metro/export")
+    expect download(admin, path, 110s).size == download(admin, path, 0s).size
   })
 }
