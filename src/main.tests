@@ -998,3 +998,35 @@ test "an export arrives whole over a 9,600 bit/s link" {
     expect download(admin, path, 110s).size == download(admin, path, 0s).size
   })
 }
+
+// At 2,400 bit/s, a bufferful takes 437 s.
+type LinkPause = Int where 1 <= it <= 437
+
+// It finds each route by itself, including any that's added later.
+test "whatever can be read arrives whole over any link of 2,400 bit/s or more" (
+  seconds: LinkPause,
+) {
+  set_time_limit(120s)
+  with_server(() => {
+    admin = set_up_large_metro()
+    names = List.filled_by(256, at => at.zero_pad(64))
+    for number in 0..25 {
+      _ = admin.post("/rings", ring_json("ring-{number}", names, 1))
+    }
+
+    circuit = "1".pad_start(100, '0')
+    expect push(admin, "b", [add(circuit, :east, 2)]).status() == 204
+    for (method, pattern) in scenarios.served_routes() {
+      if method != "GET" { continue }
+      path = pattern.replace(":ring", "metro").replace(":node", "a") + "?circuit={circuit}"
+      expect download(admin, path, Duration.from_seconds(seconds)) == download(admin, path, 0s)
+    }
+  })
+}
+
+test "a client that has stopped reading isn't waited for without end" {
+  with_server(() => {
+    (admin, path) = (set_up_large_metro(), "/rings/metro/export")
+    expect download(admin, path, 16m).size < download(admin, path, 0s).size
+  })
+}
