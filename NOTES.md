@@ -42,5 +42,7 @@
 - A key is shown once. It ends when it's revoked, its ring is deleted or its maker is removed, but
   not when they change their password. A ring has at most 1,000 keys.
 - A push that's still arriving when its key or account ends gets 401, and changes nothing.
+- A download may take any time, on a link of 2,400 bit/s or more. It's cut off after 15 minutes with
+  no progress, or sooner if the server is full or stopping, and then has to be started again.
 - An admin may remove anyone but themselves. To change a role or replace a forgotten password,
   remove the person and add them again.

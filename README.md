@@ -97,6 +97,7 @@ Only tested:
   compared with a slow model, through pushes, deletions and power failures.
 - That a refusal blames mappings that really have its problem.
 - The JSON, CSV and gzip that are sent, and that an export shows one moment.
+- That downloads arrive whole over links as slow as 2,400 bit/s.
 - Who may call each route, when a key ends, and that a guest or another ring's key can't tell from
   any reply what a ring holds, or that it exists. Timing isn't tested.
 - That pushes stay whole through races, crashes and disk faults, and an accepted one is kept.

@@ -43,6 +43,8 @@ fn main() {
   port = settings.port("PORT") else 8080
   http_config = http.Config {
     max_body: 65_536,
+    // A reader's progress may only show every 256 KB, which takes almost this long at 2,400 bit/s.
+    write_timeout: 15m,
     staff_role: Role.admin.rank,
     logged_params: ["ring", "node", "id"],
   }
