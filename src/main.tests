@@ -1030,3 +1030,14 @@ test "a client that has stopped reading isn't waited for without end" {
     expect download(admin, path, 16m).size < download(admin, path, 0s).size
   })
 }
+
+test "a spreadsheet doesn't turn the node MAR1 or the circuit jan-1 into a date" {
+  with_server(() => {
+    admin = log_in("root")
+    expect admin.post("/rings", ring_json("metro", ["MAR1", "LYO1"], 63)).status() == 201
+    expect push(admin, "LYO1", [drop("jan-1", :east, 1)]).status() == 204
+    expect push(admin, "MAR1", [add("jan-1", :east, 1)]).status() == 204
+    expect cells(admin, "export.csv")
+      == ["'MAR1|add|'jan-1|east|||LYO1|1", "LYO1|drop|'jan-1|east|'MAR1|1||"]
+  })
+}
