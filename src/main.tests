@@ -8,6 +8,7 @@ import server/access_test { Customer }
 import server/request_search
 import server/scenarios { Reply, TestClient, anonymous, as_user, kill, power_loss, start, wait }
 import server/two_worlds
+import ./layout { Name }
 import ./model
 import ./ring { Mapping }
 import ./samples { Few, Run, add, drop, lay, through }
@@ -1040,4 +1041,102 @@ test "a spreadsheet doesn't turn the node MAR1 or the circuit jan-1 into a date"
     expect cells(admin, "export.csv")
       == ["'MAR1|add|'jan-1|east|||LYO1|1", "LYO1|drop|'jan-1|east|'MAR1|1||"]
   })
+}
+
+// Checks each cell of both CSV files, for a circuit between two nodes. `mark` is what should come
+// before `node` and `circuit`, wherever they are.
+fn expect_in_sheets(node: Str, circuit: Str, mark: Str) {
+  admin = log_in("root")
+  expect admin.post("/rings", ring_json("metro", [node, "b"], 63)).status() == 201
+  expect push_all(admin, [
+    (node, [add(circuit, :east, 1), drop("back", :east, 2)]),
+    ("b", [drop(circuit, :east, 1), add("back", :east, 2)]),
+  ]).status() == 204
+
+  (shown_node, shown_circuit) = (mark + node, mark + circuit)
+  expect cells(admin, "export.csv") == [
+    "{shown_node}|add|{shown_circuit}|east|||b|1",
+    "{shown_node}|drop|back|east|b|2||",
+    "b|drop|{shown_circuit}|east|{shown_node}|1||",
+    "b|add|back|east|||{shown_node}|2",
+  ]
+
+  expect cells(admin, "trace.csv?circuit={circuit.percent_encode()}")
+    == ["{shown_circuit}|east|1|{shown_node}|b|1"]
+  expect cells(admin, "trace.csv?circuit=back") == ["back|east|1|b|{shown_node}|2"]
+}
+
+// The ways to write a date or a time. M is a month, D a day, H an hour, and _ is a gap.
+table DateShape | pattern: Str {
+  month_day     | "M_D"
+  day_month     | "D_M"
+  month_year    | "M_2027"
+  day_first     | "D_M_27"
+  year_first    | "2027_M_D"
+  in_words      | "M D, 2027"
+  in_figures    | "2027-01-D"
+  iso           | "2027-01-07TH:30:00"
+  with_time     | "D M 2027 H:30 pm"
+  hour          | "Ham"
+  spaced_hour   | "H pm"
+  short_hour    | "H a"
+  short_minutes | "H:30p"
+}
+
+table Gap | text: Str {
+  absent  | ""
+  dash    | "-"
+  space   | " "
+  slash   | "/"
+  dot     | "."
+}
+
+type Case = upper | lower | mixed
+type OneTo12 = Int where 1 <= it <= 12
+type Day = Int where 1 <= it <= 31
+type MonthLetters = Int where 3 <= it <= 9
+
+data DateLike {
+  shape: DateShape,
+  month: OneTo12,
+  letters: MonthLetters,
+  day: Day,
+  hour: OneTo12,
+  gap: Gap,
+  case: Case,
+}
+
+fn DateLike.spelled(self) -> Text {
+  months = "January February March April May June July August September October November December"
+  text = @shape.pattern
+    .replace("D", "{@day}")
+    .replace("H", "{@hour}")
+    .replace("_", @gap.text)
+    .replace("M", months.words().list()[@month - 1].first_bytes(@letters))
+  match @case {
+    :upper => text.upper_ascii()
+    :lower => text.lower_ascii()
+    :mixed => text
+  }
+}
+
+test "a name that's written like a date or a time is marked in every cell" (date: DateLike) {
+  set_time_limit(120s)
+  name = date.spelled()
+  node = if Name.of(name) is none { "007" } else { name[..] }
+  with_server(() => expect_in_sheets(node, name, mark: "'"))
+}
+
+test "a name that a spreadsheet shows unchanged has no mark" {
+  (node, circuit) = each(
+    ("LYO1", "bank-1"),
+    ("a1", "101/T1"),
+    ("1a", "p 2"),
+    ("MARS1", "market 12"),
+    ("ma1", "1 Marköbel"),
+    ("may", "MAR1-LYO1"),
+    ("12", "12"),
+  )
+
+  with_server(() => expect_in_sheets(node, circuit, mark: ""))
 }
