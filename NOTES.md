@@ -11,9 +11,9 @@
   is two circuits, with two names. There's no drop-and-continue, and no protection copy.
 - **Who may do what?** The spec doesn't say. One server serves one operator, nobody signs up by
   themselves, and everyone who has an account may read and push to every ring.
-- **Should CSV also mark names that look like dates?** A spreadsheet may read `MAR12`, `jan-1` or
-  `1 PM` as a date or a time, and they get no ' today. The sure way is to mark every name that has a
-  digit (`:codes` in src/exports.stet and src/traces.stet), but Excel would then show `'bank-1`.
+- **Are the planners' spreadsheets set to English?** CSV marks names like `MAR1`, `jan-1` and `1 PM`,
+  but not `OKT1` or `MAI1`, which a German one may read as dates. The sure way is to mark every name
+  that has a digit (`:codes` in src/spreadsheet.stet), but Excel would then show `'bank-1`.
 
 ## Rules that must always hold
 1. Whatever a node sends lands on a slot where the next node expects that same circuit.
@@ -37,8 +37,8 @@
   a letter or digit. A circuit's is 1 to 100 bytes, with no control characters. Case matters.
 - A circuit that was stored with one of the control characters U+0080 to U+009F is still read and
   traced, but has to be renamed before its nodes can be pushed again.
-- In CSV, a name that a spreadsheet would run or turn into a number has a ' before it. JSON is exact.
-  A plain `12` has none, since it's shown unchanged.
+- In CSV, a name that a spreadsheet would run, or turn into a number, a date or a time, has a ' before
+  it. A plain `12` has none, since it's shown unchanged. JSON is exact.
 - A key is shown once. It ends when it's revoked, its ring is deleted or its maker is removed, but
   not when they change their password. A ring has at most 1,000 keys.
 - A push that's still arriving when its key or account ends gets 401, and changes nothing.

@@ -10,3 +10,5 @@ limits src/main.stet
   only src/access, src/accounts, src/rings may use http.SignedIn.admit
   // Such a change would be left out of the proof that every stored ring is sound.
   nobody may use saved_state.Tx.skip_proof
+  // It marks the names that a spreadsheet would change.
+  only src/spreadsheet may use csv.Writer.for_people, csv.Writer.for_programs, csv.Writer.write_row, csv.Writer.write_cell

@@ -1,6 +1,5 @@
 // The routes that export a whole ring. An export is written as the client reads it, so a slow link
 // holds a few buffers and the ring's shared mappings, and not a copy of the whole text.
-import csv
 import json
 import server/compression
 import server/http { Request, Response, Stream }
@@ -8,7 +7,8 @@ import server/sheets
 import server/verbs { Verbs }
 import ./access { OnRing }
 import ./layout { Slot }
-import ./ring { Ring }
+import ./ring { Mapping, Ring }
+import ./spreadsheet
 import ./state { database }
 
 pub fn add_routes(edit router: http.Router<Text>) {
@@ -98,20 +98,28 @@ fn write_json<E>(name: Str, ring: Ring, add: fn([u8]) fails E) fails E {
 
 fn write_csv<E>(ring: Ring, add: fn([u8]) fails E) fails E {
   add("\u{feff}")  // Excel needs this mark to read the file as UTF-8.
-  var sheet =
-    csv.Writer.for_people(',', [:words, :general, :words, :general, :words, :general, :words])
-  sheet.write_row(["node", "kind", "circuit", "direction", "from", "in_slot", "to", "out_slot"])
+  var sheet = spreadsheet.new()
+  spreadsheet.write_row(edit sheet, [
+    "node", "kind", "circuit", "direction", "from", "in_slot", "to", "out_slot",
+  ])
+
   add(sheet.take_text())
   for at, node in ring.nodes {
     for chunk in node.mappings.chunks(mappings_per_chunk) {
       for mapping in chunk {
-        sheet.write_cell(node.name)
-        sheet.write_cell(mapping.kind.name)
-        sheet.write_cell(mapping.circuit)
-        sheet.write_cell(mapping.direction.name)
-        write_span(edit sheet, ring.nodes[ring.behind(at, mapping.direction)].name, mapping.in_slot)
-        write_span(edit sheet, ring.nodes[ring.ahead(at, mapping.direction)].name, mapping.out_slot)
-        sheet.end_row()
+        Mapping { kind, circuit, direction, in_slot, out_slot } = mapping
+        (from, received) = span_cells(ring.nodes[ring.behind(at, direction)].name, in_slot)
+        (to, sent) = span_cells(ring.nodes[ring.ahead(at, direction)].name, out_slot)
+        spreadsheet.write_row(edit sheet, [
+          node.name,
+          kind.name,
+          circuit,
+          direction.name,
+          from,
+          received,
+          to,
+          sent,
+        ])
       }
 
       add(sheet.take_text())
@@ -120,7 +128,6 @@ fn write_csv<E>(ring: Ring, add: fn([u8]) fails E) fails E {
 }
 
 // Both cells are empty if the mapping doesn't use that span.
-fn write_span(edit sheet: csv.Writer, neighbour: Str, slot: Slot?) {
-  sheet.write_cell(if slot is none { "" } else { neighbour })
-  sheet.write_cell(if slot is some(number) { "{number}" } else { "" })
+fn span_cells(neighbour: Str, slot: Slot?) -> (Text, Text) {
+  if slot is some(number) { (neighbour, "{number}") } else { ("", "") }
 }

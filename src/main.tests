@@ -1131,6 +1131,7 @@ test "a name that a spreadsheet shows unchanged has no mark" {
   (node, circuit) = each(
     ("LYO1", "bank-1"),
     ("a1", "101/T1"),
+    ("AM1", "pm-2"),
     ("1a", "p 2"),
     ("MARS1", "market 12"),
     ("ma1", "1 Marköbel"),

@@ -1,11 +1,11 @@
 // The routes that trace a circuit.
-import csv
 import error
 import server/http { Request, Response }
 import server/sheets
 import server/verbs { Verbs }
 import ./access { OnRing }
 import ./ring { Circuit }
+import ./spreadsheet
 import ./state { State, database }
 import ./tracing { Trace, is_added, is_trace_of, visits_no_node_twice }
 
@@ -23,10 +23,10 @@ fn as_json(user: OnRing, request: Request, wanted: Wanted) -> Trace {
 
 fn as_csv(user: OnRing, request: Request, wanted: Wanted) -> Response {
   trace = find(request, user.ring, wanted.circuit)
-  var sheet = csv.Writer.for_people(',', [:words, :general, :general, :words, :words, :general])
-  sheet.write_row(["circuit", "direction", "hop", "from", "to", "slot"])
+  var sheet = spreadsheet.new()
+  spreadsheet.write_row(edit sheet, ["circuit", "direction", "hop", "from", "to", "slot"])
   for done, hop in trace.hops {
-    sheet.write_row([
+    spreadsheet.write_row(edit sheet, [
       trace.circuit,
       trace.direction.name,
       "{done + 1}",
