@@ -14,6 +14,15 @@
 - **Are the planners' spreadsheets set to English?** CSV marks names like `MAR1`, `jan-1` and `1 PM`,
   but not `OKT1` or `MAI1`, which a German one may read as dates. The sure way is to mark every name
   that has a digit (`:codes` in src/spreadsheet.stet), but Excel would then show `'bank-1`.
+- **Should a push that's based on an old copy be refused?** If two engineers read one node's map and
+  each push it back with a new circuit, both may get 204, and only the later map is kept. `If-Match`
+  is ignored on a push. The alternative is an ETag for each node, and 412 if it's out of date.
+- **Should a push that changes nothing keep the ETag?** It doesn't, so a script that repeats its maps
+  on a timer makes everyone download the whole export again.
+- **Should an admin give their password to add a person?** A key takes it, so that a stolen session
+  can't outlast itself. But a stolen admin's session can add another admin, who stays until removed.
+- **Does every export have to fit in one push?** One that stores over 64 MiB, as a million mappings
+  with the longest names do, gets 413. It has to be pushed in parts, each circuit from its drop back.
 
 ## Rules that must always hold
 1. Whatever a node sends lands on a slot where the next node expects that same circuit.
@@ -42,6 +51,7 @@
 - A key is shown once. It ends when it's revoked, its ring is deleted or its maker is removed, but
   not when they change their password. A ring has at most 1,000 keys.
 - A push that's still arriving when its key or account ends gets 401, and changes nothing.
+- An export that has begun may go on for up to 30 s after its key or account ends.
 - A download may take any time, on a link of 2,400 bit/s or more. It's cut off after 15 minutes with
   no progress, or sooner if the server is full or stopping, and then has to be started again.
 - An admin may remove anyone but themselves. To change a role or replace a forgotten password,

@@ -63,7 +63,8 @@ the node and the mapping, and `other` has the one that it clashes with, if there
 A ring is *sound* if every slot that's used is one of the ring's, no two mappings send or receive on
 the same slot of a span in one direction, no circuit is added twice, and whatever a node sends is
 expected as that same circuit by each node on its way, and is dropped before it comes back round.
-src/soundness.stet says that exactly.
+src/soundness.stet says that exactly. A sound ring may still have mappings that nothing feeds, such
+as a second drop for a circuit, or a circuit whose add is gone. Nothing warns of those.
 
 Proved of the stored rings (src/state.stet, src/wiring.stet):
 - The check accepts every sound ring, and no other.
@@ -89,19 +90,22 @@ Where the proofs stop:
   fits can still be refused for its size, for a name, or because the server is out of time or room.
 - Soundness is proved from an empty server on. Stored rings aren't checked again at startup.
 
-Checked at run time: the limits on names, nodes and slots, including that a ring's nodes have
-different names, as a request is read; and on every change, that a ring's ETag changes with its maps.
+Checked as a request is read: the limits on names, nodes and slots, that a ring's nodes have different
+names, and that an add only sends, a drop only receives and a through does both. Checked on every
+change: that a ring's ETag changes with its maps.
 
 Only tested:
 - That the routes pass on what was sent, and answer with the right status. The whole server is
   compared with a slow model, through pushes, deletions and power failures.
 - That a refusal blames mappings that really have its problem.
-- The JSON, CSV and gzip that are sent, and that an export shows one moment.
+- The JSON, CSV and gzip that are sent, and that an export shows one moment. The marks that keep a
+  spreadsheet from changing a name are tested as text, and not in a real spreadsheet.
 - That downloads arrive whole over links as slow as 2,400 bit/s.
 - Who may call each route, when a key ends, and that a guest or another ring's key can't tell from
   any reply what a ring holds, or that it exists. Timing isn't tested.
 - That pushes stay whole through races, crashes and disk faults, and an accepted one is kept.
 - That a push that's too large gets 413 and changes nothing, in the built server.
 - Rings of a million mappings, in the built server. Each push checks its whole ring while other
-  writes wait, which took about 0.25 s at 400,000 mappings and 0.6 s at a million. An export of a
-  million took about 1 s.
+  writes wait, which took about 0.25 s at 400,000 mappings and 0.5 to 1 s at a million. A push that
+  has waited 30 s for its turn gets 503, and has to be sent again. An export of a million took about
+  1 s.
