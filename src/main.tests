@@ -1141,3 +1141,139 @@ test "a name that a spreadsheet shows unchanged has no mark" {
 
   with_server(() => expect_in_sheets(node, circuit, mark: ""))
 }
+
+fn tag_of(client: TestClient, path: Str) -> Text {
+  client.get("/rings/metro/{path}").header("etag")
+}
+
+fn if_match(client: TestClient, tag: Str) -> TestClient { client.with_header("if-match", tag) }
+
+// The status of a read by someone who holds a copy that came with `tag`.
+fn revalidate(client: TestClient, path: Str, tag: Str) -> Int {
+  client.with_header("if-none-match", tag).get("/rings/metro/{path}").status()
+}
+
+fn is_stale(reply: Reply) -> Bool { reply.status() == 412 and reply.text_at("error") == "stale" }
+
+fn both_adds() -> List<Mapping> { [add("bank-1", :east, 1), add("shop-2", :east, 2)] }
+fn both_drops() -> List<Mapping> { [drop("bank-1", :east, 1), drop("shop-2", :east, 2)] }
+
+// Creates a "metro" of three nodes, in which b has both drops, and returns the admin.
+fn set_up_drops() -> TestClient {
+  admin = log_in("root")
+  expect admin.post("/rings", ring_json("metro", ["a", "b", "c"], 63)).status() == 201
+  expect push(admin, "b", both_drops()).status() == 204
+  admin
+}
+
+test "a push whose If-Match matches nothing doesn't take a live circuit down" {
+  with_server(() => {
+    admin = set_up_drops()
+    expect push(admin, "a", [add("bank-1", :east, 1)]).status() == 204
+    late = if_match(admin, each(`"nothing"`, `W/"nothing"`, "nothing", `"*"`, `"a,*,b"`, "", "ö"))
+    expect is_stale(push(late, "a", [add("shop-2", :east, 2)]))
+    expect is_stale(push_all(late, [("a", [add("shop-2", :east, 2)])]))
+    expect admin.get("/rings/metro/trace?circuit=bank-1").status() == 200
+  })
+}
+
+test "of two engineers who read one map, the second has to read it again" {
+  with_server(() => {
+    admin = set_up_drops()
+    empty = admin.get("/rings/metro/nodes/a")
+    expect empty.body == map_of([])
+    t0 = empty.header("etag")
+
+    first = push(if_match(admin, t0), "a", [add("bank-1", :east, 1)])
+    t1 = first.header("etag")
+    expect first.status() == 204 and t1 != t0
+    expect is_stale(push(if_match(admin, t0), "a", [add("shop-2", :east, 2)]))
+    expect admin.get("/rings/metro/trace?circuit=bank-1").json_at("hops")
+      == `[{"from":"a","to":"b","slot":1}]`
+
+    second = push(if_match(admin, t1), "a", both_adds())
+    t2 = second.header("etag")
+    expect second.status() == 204 and t2 != t1 and t2 != t0
+
+    expect push(admin, "c", [drop("spare-3", :east, 3)]).status() == 204
+    kill()
+    start([])
+    expect tag_of(admin, "nodes/a") == t2
+    expect revalidate(admin, "nodes/a", t2) == 304 and revalidate(admin, "nodes/a", t1) == 200
+  })
+}
+
+test "412 comes after 400, 401, 403 and 404, and before 409" {
+  with_server(() => {
+    admin = set_up_drops()
+    t1 = push(admin, "a", [add("bank-1", :east, 1)]).header("etag")
+    t2 = push(admin, "a", both_adds()).header("etag")
+    late = if_match(admin, t1)
+
+    unexpected: List<Mapping> = [add("bank-1", :east, 9)]
+    expect is_stale(push(late, "a", unexpected)) and is_stale(push_all(late, [("a", unexpected)]))
+    for client in [if_match(admin, t2), if_match(admin, "*"), admin] {
+      refused = push(client, "a", unexpected)
+      expect refused.status() == 409 and refused.text_at("error") == "not_expected"
+    }
+
+    for client in [late, if_match(admin, "*")] {
+      expect push(client, "z", []).status() == 404
+      expect push_all(client, [("a", []), ("z", [])]).status() == 404
+      expect client.put("/rings/other/nodes/a", map_of([])).status() == 404
+      expect client.patch("/rings/other/nodes", maps_of([])).status() == 404
+    }
+
+    expect late.put("/rings/metro/nodes/a", "\{}").status() == 400
+    expect push_drop(late, "x\u{85}", 1).status() == 400
+    expect push_all(late, [("a", []), ("a", [])]).status() == 400
+    expect push(if_match(anonymous(), t1), "a", []).status() == 401
+
+    expect admin.post("/rings", metro.replace("metro", "rural")).status() == 201
+    expect push(if_match(new_script(admin, "rural").0, t1), "a", []).status() == 403
+    expect tag_of(admin, "nodes/a") == t2
+  })
+}
+
+test "a push of several nodes needs the export's current tag, just as it was given" {
+  with_server(() => {
+    admin = set_up_drops()
+    expect push_all(admin, [("a", both_adds()), ("c", [drop("spare-3", :east, 3)])]).status() == 204
+    (old_tag, tag_of_b) = (tag_of(admin, "export"), tag_of(admin, "nodes/b"))
+    expect push(admin, "c", []).status() == 204
+
+    fresh = tag_of(admin, "export")
+    for tag in [old_tag, fresh.trim_prefix("W/"), "{old_tag}, {fresh}", tag_of(admin, "nodes/a")] {
+      expect is_stale(push_all(if_match(admin, tag), [("a", [])]))
+      expect is_stale(push_all(if_match(admin, tag), []))
+    }
+
+    for circuit in ["bank-1", "shop-2"] {
+      expect admin.get("/rings/metro/trace?circuit={circuit}").status() == 200
+    }
+
+    expect push_all(if_match(admin, fresh), [("a", [])]).status() == 204
+    expect admin.get("/rings/metro/nodes/a").body == map_of([])
+    expect tag_of(admin, "nodes/b") == tag_of_b
+  })
+}
+
+test "of twenty pushes at once with one tag, exactly one is accepted" {
+  set_time_limit(120s)
+  with_server(() => {
+    admin = set_up_drops()
+
+    // These use the node's tag and the export's, so pushes of both kinds also race each other.
+    puts = each(20, 10, 0)
+    (putter, patcher) =
+      (if_match(admin, tag_of(admin, "nodes/c")), if_match(admin, tag_of(admin, "export")))
+    replies = simulate(only: [], () => tasks.map_index(20, i => {
+      map: List<Mapping> = [drop("x{i}", :east, 3)]
+      if i < puts { push(putter, "c", map) } else { push_all(patcher, [("c", map)]) }
+    }))
+
+    expect replies.count(is_stale) == 19
+    winner = replies.find_where(reply => reply.status() == 204) else panic("none was accepted")
+    expect admin.get("/rings/metro/nodes/c").body == map_of([drop("x{winner}", :east, 3)])
+  })
+}

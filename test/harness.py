@@ -20,8 +20,13 @@ def encode(body):
     return json.dumps(body, separators=(",", ":")).encode()
 
 
-def call(method, path, status, body=None):
-    headers = {"accept-encoding": "gzip", "content-type": "application/json"}
+def call(method, path, status, body=None, headers={}):
+    return call_for_tag(method, path, status, body, headers)[0]
+
+
+def call_for_tag(method, path, status, body=None, headers={}):
+    """Returns the reply's body and its ETag."""
+    headers = {"accept-encoding": "gzip", "content-type": "application/json", **headers}
     if token:
         headers["authorization"] = f"Bearer {token}"
     data = None if body is None else encode(body)
@@ -36,7 +41,7 @@ def call(method, path, status, body=None):
     assert reply.status == status, (reply.status, received[:300])
     if len(received) > 100_000:
         assert reply.headers["content-encoding"] == "gzip"
-    return gzip.decompress(received) if reply.headers["content-encoding"] else received
+    return gzip.decompress(received) if reply.headers["content-encoding"] else received, reply.headers["etag"]
 
 
 def lay(node_count, slots, spans, circuits, name_size):
