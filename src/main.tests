@@ -538,7 +538,13 @@ type Actions = List<(RingName, Action)> where it.size <= 12
 const node_names: List<Text> = ["a", "b", "c", "d"]
 
 // Takes `action` on the server, and on `maps` if the model allows it. Returns whether it did.
-fn act(admin: TestClient, ring: Str, edit maps: List<List<Mapping>>, action: Action) -> Bool {
+fn act(
+  admin: TestClient,
+  ring: Str,
+  edit maps: List<List<Mapping>>,
+  action: Action,
+  has_stale_tag: Bool = false,
+) -> Bool {
   var wanted = copy maps
   reply = match action {
     :lay_circuit(run) => {
@@ -571,6 +577,11 @@ fn act(admin: TestClient, ring: Str, edit maps: List<List<Mapping>>, action: Act
       start([])
       return false
     }
+  }
+
+  if has_stale_tag {
+    expect is_stale(reply)
+    return false
   }
 
   fits = model.accepts(wanted, 3)
@@ -1275,5 +1286,75 @@ test "of twenty pushes at once with one tag, exactly one is accepted" {
     expect replies.count(is_stale) == 19
     winner = replies.find_where(reply => reply.status() == 204) else panic("none was accepted")
     expect admin.get("/rings/metro/nodes/c").body == map_of([drop("x{winner}", :east, 3)])
+  })
+}
+
+// What one read of "metro" gave. Its `scope` is a node's position, or 4 for the whole export.
+data Reading { scope: Size, tag: Text, maps: List<List<Mapping>> }
+
+// Reads each node and then the export, and checks that they show `maps`.
+fn read_everything(admin: TestClient, maps: [List<Mapping>]) -> List<Reading> {
+  var readings = List<Reading>()
+  for at, node in node_names {
+    reply = admin.get("/rings/metro/nodes/{node}")
+    expect reply.body == map_of(maps[at])
+    readings.push(Reading { scope: at, tag: reply.header("etag"), maps: [maps[at]] })
+  }
+
+  export = admin.get("/rings/metro/export")
+  expect export.body == `{"name":"metro","slots":3,` + maps_of(named(maps))[1..]
+  readings + [Reading { scope: 4, tag: export.header("etag"), maps: copy maps }]
+}
+
+// The scope whose tag a push has to have.
+fn Action.scope(self) -> Size {
+  match self {
+    :lay_at_one_node(at, _) | :clear_node(at) => at
+    :lay_circuit(_) | :clear_all | :delete_and_create | :crash => 4
+  }
+}
+
+// A push's If-Match. A tag was read that many steps ago, and may be that of another scope.
+type SentTag = absent | star | own(Few) | foreign(Few, Few)
+
+type TaggedActions = List<(SentTag, Action)> where it.size <= 12
+
+test "a push with If-Match only replaces what its sender read, and a node's tag follows its map" (
+  actions: TaggedActions,
+) {
+  set_time_limit(120s)
+  with_server(() => {
+    admin = log_in("root")
+    expect admin.post("/rings", ring_json("metro", node_names, 3)).status() == 201
+    var maps = lay(4, []), history = List.filled(4, read_everything(admin, maps))
+    for (sent, action) in actions {
+      (scope, before) = (action.scope(), copy history[0])
+      held: Reading? = match sent {
+        :absent | :star => none
+        :own(ago) => history[ago][scope]
+        :foreign(ago, other) => history[ago][(scope + 1 + other) % 5]
+      }
+
+      header: Text? = if sent is :star { "*" } else { held?.tag }
+      client = if header is some(tag) { if_match(admin, tag) } else { admin }
+      has_stale_tag = held is some(reading) and reading.tag != before[scope].tag
+      _ = act(client, "metro", edit maps, action, has_stale_tag)
+
+      after = read_everything(admin, maps)
+      for at in 0..4 {
+        expect (after[at].tag == before[at].tag) == (after[at].maps == before[at].maps)
+      }
+
+      if has_stale_tag and action is not :delete_and_create { expect after == before }
+
+      // So a tag that was accepted came with the very maps that its push replaced.
+      for now in after {
+        for readings in history {
+          expect readings.all(then => then.tag != now.tag or then.maps == now.maps)
+        }
+      }
+
+      history.insert(0, after)
+    }
   })
 }
