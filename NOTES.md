@@ -14,9 +14,6 @@
 - **Are the planners' spreadsheets set to English?** CSV marks names like `MAR1`, `jan-1` and `1 PM`,
   but not `OKT1` or `MAI1`, which a German one may read as dates. The sure way is to mark every name
   that has a digit (`:codes` in src/spreadsheet.stet), but Excel would then show `'bank-1`.
-- **Should a push that's based on an old copy be refused?** If two engineers read one node's map and
-  each push it back with a new circuit, both may get 204, and only the later map is kept. `If-Match`
-  is ignored on a push. The alternative is an ETag for each node, and 412 if it's out of date.
 - **Should a push that changes nothing keep the ETag?** It doesn't, so a script that repeats its maps
   on a timer makes everyone download the whole export again.
 - **Should an admin give their password to add a person?** A key takes it, so that a stolen session
@@ -28,12 +25,21 @@
 1. Whatever a node sends lands on a slot where the next node expects that same circuit.
 2. On every span and in each direction, a slot carries at most one circuit.
 3. Every trace starts at one add and ends at exactly one drop, visits no node twice and never loops.
-4. A refused map leaves the stored ring unchanged, and a map that breaks no rule isn't refused.
+4. A refused map leaves the stored ring unchanged, and a map that breaks no rule isn't refused,
+   unless its `If-Match` is stale.
 5. An accepted map is never lost, and an export shows the whole ring as it was at one moment.
 6. Nobody reads or changes a ring without an account or that ring's own key.
+7. A push with `If-Match` never replaces a map that differs from the one that its sender read,
+   however pushes race.
 
 ## Other rules
-- A push replaces the whole map of each node that it names, and the later of two pushes wins.
+- A push replaces the whole map of each node that it names. With no `If-Match`, or with `*`, the
+  later of two pushes wins.
+- `If-Match` is one tag, exactly as it was given. A list of tags, a tag without its `W/` and an empty
+  header are all stale. A stale push gets 412 even if it would have changed nothing.
+- A push gets 400, 401, 403 or 404 before 412, and 412 before a 409 for its maps.
+- A node's tag depends only on its mappings and on its own and its ring's names. So it outlasts
+  restarts, and is good again if the map is put back as it was. An export's old tag never is.
 - Mappings come back in the order that they were pushed.
 - A through keeps its direction. A chain of throughs may not come back to a node, even with no add.
 - A mapping that nothing feeds is exported, but is in no trace. A circuit with no add gets 404.

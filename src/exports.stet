@@ -2,7 +2,7 @@
 // holds a few buffers and the ring's shared mappings, and not a copy of the whole text.
 import json
 import server/compression
-import server/http { Request, Response, Stream }
+import server/http { Request, Stream }
 import server/sheets
 import server/verbs { Verbs }
 import ./access { OnRing }
@@ -10,6 +10,7 @@ import ./layout { Slot }
 import ./ring { Mapping, Ring }
 import ./spreadsheet
 import ./state { database }
+import ./tags
 
 pub fn add_routes(edit router: http.Router<Text>) {
   router.stream("GET /rings/:ring/export", as_json)
@@ -32,13 +33,10 @@ fn send(edit out: Stream, request: Request, name: Str, form: Form) {
   // One read, so that the version and all of the maps are from the same moment.
   (tag, ring) = database.read(request, state => (state.head(name).version, state.ring(name)))
 
-  // It's weak because the compressed and the plain bytes share it.
-  version = http.Version { tag, weak: true }
+  version = tags.of_export(tag)
   condition = request.check_preconditions(version)
   if condition is :not_modified | :precondition_failed {
-    return out.send(
-      revalidated(condition.empty_response(version)).header("vary", "accept-encoding")
-    )
+    return out.send(tags.without_body(condition, version))
   }
 
   head = match form {
@@ -51,7 +49,7 @@ fn send(edit out: Stream, request: Request, name: Str, form: Form) {
   compression.send_gzipped(
     request,
     edit out,
-    revalidated(head).header("etag", version.etag()),
+    tags.revalidated(head).header("etag", version.etag()),
     add => {
       match form {
         :json => write_json(name, ring, add)
@@ -59,11 +57,6 @@ fn send(edit out: Stream, request: Request, name: Str, form: Form) {
       }
     },
   )
-}
-
-// Lets a client keep its copy, as long as it asks each time whether that's still current.
-fn revalidated(take response: Response) -> Response {
-  response.header("cache-control", "private, no-cache")
 }
 
 // Its "nodes" can be pushed back as they are.

@@ -432,10 +432,12 @@ test "an export isn't sent again until the ring changes" {
   })
 }
 
-test "no shared cache may keep an export, and a client has to ask before it reuses one" {
+test "no shared cache may keep an export or a map, and a client has to ask before it reuses one" {
   with_server(() => {
-    admin = set_up_metro()
-    path = each("/rings/metro/export", "/rings/metro/export.csv")
+    path = each("/rings/metro/export", "/rings/metro/export.csv", "/rings/metro/nodes/a")
+
+    // A short map is never compressed, so it wouldn't vary.
+    admin = if path.contains("nodes") { set_up_large_metro() } else { set_up_metro() }
     full = admin.get(path)
     for reply in [full, admin.with_header("if-none-match", full.header("etag")).get(path)] {
       expect reply.header("cache-control") == "private, no-cache"
@@ -1181,7 +1183,7 @@ test "a push whose If-Match matches nothing doesn't take a live circuit down" {
   with_server(() => {
     admin = set_up_drops()
     expect push(admin, "a", [add("bank-1", :east, 1)]).status() == 204
-    late = if_match(admin, each(`"nothing"`, `W/"nothing"`, "nothing", `"*"`, `"a,*,b"`, "", "ö"))
+    late = if_match(admin, each(`"nothing"`, `W/"nothing"`, "nothing", `"*"`, `"a,*,b"`, " ", "ö"))
     expect is_stale(push(late, "a", [add("shop-2", :east, 2)]))
     expect is_stale(push_all(late, [("a", [add("shop-2", :east, 2)])]))
     expect admin.get("/rings/metro/trace?circuit=bank-1").status() == 200
@@ -1286,6 +1288,17 @@ test "of twenty pushes at once with one tag, exactly one is accepted" {
     expect replies.count(is_stale) == 19
     winner = replies.find_where(reply => reply.status() == 204) else panic("none was accepted")
     expect admin.get("/rings/metro/nodes/c").body == map_of([drop("x{winner}", :east, 3)])
+  })
+}
+
+test "a long map is compressed, and the tag that comes with it lets a push through" {
+  with_server(() => {
+    admin = set_up_large_metro()
+    plain = admin.get("/rings/metro/nodes/a")
+    packed = admin.with_header("accept-encoding", "gzip").get("/rings/metro/nodes/a")
+    expect gzip.decompress(packed.bytes(), plain.bytes().size, :gzip) == plain.bytes()
+    expect packed.header("etag") == plain.header("etag")
+    expect push(if_match(admin, packed.header("etag")), "a", []).status() == 204
   })
 }
 

@@ -6,7 +6,8 @@ import server/verbs { Verbs }
 import ./access { OnRing }
 import ./layout { Name }
 import ./ring { Mapping, Node, Placed }
-import ./state { database }
+import ./state { Basis, database }
+import ./tags
 import ./wiring { Fault, Problem }
 
 // One push may load a whole ring.
@@ -30,21 +31,36 @@ data SeveralMaps is Json { nodes: DistinctNodes }
 // The usual shape of an error, with the mappings that are to blame.
 data Refusal is Json { error: Problem, message: Text, at: Placed, other: Placed? }
 
-fn show(user: OnRing, request: Request, node: Str) -> OneMap {
-  database.read(request, state => {
+fn show(user: OnRing, request: Request, node: Str) -> Response {
+  (version, map) = database.read(request, state => {
     nodes = state.ring(user.ring).nodes
     found = nodes.first_where(each => each.name == node)
       else fail error.not_found("the ring has no such node")
-    OneMap { mappings: found.mappings }
+    (tags.of_map(user.ring, found), OneMap { mappings: found.mappings })
   })
+
+  condition = request.check_preconditions(version)
+  if condition is :not_modified { return tags.without_body(condition, version) }
+  tags.revalidated(http.json_of(200, map)).header("etag", version.etag())
 }
 
 fn push_one(user: OnRing, request: Request, node: Name, map: OneMap) -> Response {
-  push(user, request, [Node { name: node, mappings: map.mappings }])
+  pushed = Node { name: node, mappings: map.mappings }
+  basis: Basis = if if_match(request) is some(etag) { :map(node, etag) } else { :anything }
+  accepted = http.empty(204).header("etag", tags.of_map(user.ring, pushed).etag())
+  push(user, request, [pushed], basis, accepted)
 }
 
 fn push_several(user: OnRing, request: Request, maps: SeveralMaps) -> Response {
-  push(user, request, maps.nodes)
+  basis: Basis = if if_match(request) is some(etag) { :export(etag) } else { :anything }
+  push(user, request, maps.nodes, basis, accepted: http.empty(204))
+}
+
+// The ETag that a push asks for, unless any will do. `check_preconditions` can't judge it, since
+// that never lets a weak one match.
+fn if_match(request: Request) -> Text? {
+  etag = (try request.header_bytes("if-match")).utf8_lossy()
+  if etag == "*" { none } else { etag }
 }
 
 // A Circuit only rules out ASCII's control characters. It can't be narrowed, since a name that's
@@ -53,14 +69,20 @@ fn has_wide_control(circuit: Str) -> Bool {
   not circuit.is_ascii() and circuit.chars.any(char => char is '\u{80}'..='\u{9f}')
 }
 
-// The check runs inside the change, so two pushes can't each pass against the ring as it was.
-fn push(user: OnRing, request: Request, nodes: [Node]) -> Response {
+// The checks run inside the change, so two pushes can't each pass against the ring as it was.
+fn push(
+  user: OnRing,
+  request: Request,
+  nodes: [Node],
+  basis: Basis,
+  accepted: Response,
+) -> Response {
   if nodes.any(node => node.mappings.any(mapping => has_wide_control(mapping.circuit))) {
     fail error.bad_request("a circuit's name can't have control characters")
   }
 
   database.write(request, user.caller, (state, tx) => {
-    state.push(user.ring, nodes, tx.new_id()) catch Fault(fault) {
+    state.push(user.ring, nodes, tx.new_id(), basis) catch Fault(fault) {
       Fault { problem, at, other } = fault
       return http.json(409, json.encode(Refusal {
         error: problem,
@@ -70,6 +92,6 @@ fn push(user: OnRing, request: Request, nodes: [Node]) -> Response {
       }))
     }
 
-    http.empty(204)
+    accepted
   })
 }

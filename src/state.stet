@@ -7,6 +7,7 @@ import server/store
 import ./layout { Layout, Name }
 import ./ring { Mapping, Node, Ring }
 import ./soundness { has_distinct_names, is_sound }
+import ./tags
 import ./wiring
 
 // Every push checks the whole ring while other writers wait, and this quota keeps that short.
@@ -68,11 +69,11 @@ pub fn State.ring(self, name: Str) -> Ring {
   claim if succeeds { @stored(name) == result and has_distinct_names(result) }
 
   layout = @head(name).layout
-  nodes = layout.nodes.map(node => {
-    Node { name: node, mappings: @maps.get((name, node))?.mappings else Frozen.of(List<Mapping>()) }
-  })
+  Ring { slots: layout.slots, nodes: layout.nodes.map(node => @node(name, node)) }
+}
 
-  Ring { slots: layout.slots, nodes }
+fn State.node(self, ring: Str, name: Name) -> Node {
+  Node { name, mappings: @maps.get((ring, name))?.mappings else Frozen.of(List<Mapping>()) }
 }
 
 pub fn State.create_ring(edit self, name: Name, layout: Layout, version: Str) {
@@ -125,9 +126,23 @@ spec fn breaks_no_rule(ring: Ring, nodes: [Node]) -> Bool {
     and is_sound(after)
 }
 
+// What a push was made from: an export or a node's map, and the ETag that came with it.
+pub type Basis = anything | export(Text) | map(Name, Text)
+
+spec fn State.still_has(self, name: Str, basis: Basis) -> Bool {
+  match basis {
+    :anything => true
+    :export(etag) => @heads.row(name) is some(head) and etag == tags.of_export(head.version).etag()
+    :map(node, etag) => etag == tags.of_map(name, @stored_node(name, node)).etag()
+  }
+}
+
 // Replaces the maps of `nodes`, all or none. Fails with a wiring.Fault if they don't fit.
-pub fn State.push(edit self, name: Str, nodes: [Node], version: Str) {
-  claim succeeds == ((old self).stored(name) is some(was) and breaks_no_rule(was, nodes))
+pub fn State.push(edit self, name: Str, nodes: [Node], version: Str, basis: Basis) {
+  claim succeeds
+    == ((old self).stored(name) is some(was)
+      and (old self).still_has(name, basis)
+      and breaks_no_rule(was, nodes))
   claim if succeeds and (old self).stored(name) is some(was) {
     @stored(name) == with_maps(was, nodes) and @heads.row(name)?.version == version
   }
@@ -153,6 +168,16 @@ pub fn State.push(edit self, name: Str, nodes: [Node], version: Str) {
 
     if not layout.nodes.has(node.name) { fail error.not_found("the ring has no such node") }
     draft.maps.put((name, node.name), NodeMap { mappings: node.mappings })
+  }
+
+  is_current = match basis {
+    :anything => true
+    :export(etag) => etag == tags.of_export(@head(name).version).etag()
+    :map(node, etag) => etag == tags.of_map(name, @node(name, node)).etag()
+  }
+
+  if not is_current {
+    fail error.new(412, "that isn't the current tag, so read it again", code: "stale")
   }
 
   ring = draft.ring(name)

@@ -26,16 +26,21 @@ test "a ring keeps its nodes and slots" {
 
 test "a ring's version changes with its maps" {
   nodes = [node("b", [drop("x", :east, 1)])]
-  expect is_allowed(state => state.push("metro", nodes, "v2") catch _ { panic("it fits") })
-  expect not is_allowed(state => state.push("metro", nodes, "v1") catch _ { panic("it fits") })
+  expect is_allowed(state => state.push("metro", nodes, "v2", :anything) catch _ {
+    panic("it fits")
+  })
+
+  expect not is_allowed(state => state.push("metro", nodes, "v1", :anything) catch _ {
+    panic("it fits")
+  })
 }
 
 test "rings with the same names for nodes and circuits are kept apart" {
   var state = with_metro()
   state.create_ring("metro2", Layout { nodes: ["a", "b"], slots: 9 }, "v1")
   nodes = [node("a", [add("x", :east, 1)]), node("b", [drop("x", :east, 1)])]
-  state.push("metro", nodes, "v2")
+  state.push("metro", nodes, "v2", :anything)
   expect state.ring("metro2").nodes == [node("a", []), node("b", [])]
-  state.push("metro2", nodes, "v2")
+  state.push("metro2", nodes, "v2", :anything)
   expect state.ring("metro").nodes == nodes and state.ring("metro2").nodes == nodes
 }
