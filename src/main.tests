@@ -1371,3 +1371,22 @@ test "a push with If-Match only replaces what its sender read, and a node's tag 
     }
   })
 }
+
+test "a push that changes nothing doesn't make anyone download the ring again" {
+  with_server(() => {
+    admin = set_up_drops()
+    (tag, nodes) = (tag_of(admin, "export"), admin.get("/rings/metro/export").json_at("nodes"))
+    for (method, path, body) in [
+      ("PUT", "nodes/b", map_of(both_drops())),
+      ("PATCH", "nodes", `{"nodes":` + nodes + "}"),
+      ("PATCH", "nodes", maps_of([])),
+      ("PUT", "nodes/c", map_of([])),  // It has never had a map.
+    ] {
+      expect admin.call(method, "/rings/metro/{path}", body).status() == 204
+      expect revalidate(admin, "export", tag) == 304 and revalidate(admin, "export.csv", tag) == 304
+    }
+
+    expect push(admin, "b", both_drops().reversed()).status() == 204
+    expect revalidate(admin, "export", tag) == 200 and revalidate(admin, "export.csv", tag) == 200
+  })
+}
