@@ -532,6 +532,9 @@ type Action =
   | lay_at_one_node(Few, Run)
   | clear_node(Few)
   | clear_all
+  | repeat_node(Few)
+  | repeat_all
+  | reverse_node(Few)  // Pushes every node, with that one's mappings in the other order.
   | delete_and_create
   | crash
 
@@ -539,7 +542,8 @@ type Actions = List<(RingName, Action)> where it.size <= 12
 
 const node_names: List<Text> = ["a", "b", "c", "d"]
 
-// Takes `action` on the server, and on `maps` if the model allows it. Returns whether it did.
+// Takes `action` on the server, and on `maps` if the model allows it. Returns whether that
+// changed a map, or made a new ring.
 fn act(
   admin: TestClient,
   ring: Str,
@@ -567,6 +571,12 @@ fn act(
       wanted = lay(4, [])
       admin.patch("/rings/{ring}/nodes", maps_of(named(wanted)))
     }
+    :repeat_node(at) => admin.put("/rings/{ring}/nodes/{node_names[at]}", map_of(maps[at]))
+    :repeat_all => admin.patch("/rings/{ring}/nodes", maps_of(named(maps).reversed()))
+    :reverse_node(at) => {
+      wanted[at].reverse()
+      admin.patch("/rings/{ring}/nodes", maps_of(named(wanted)))
+    }
     :delete_and_create => {
       is_empty = maps.all(mappings => mappings.is_empty())
       expect admin.delete("/rings/{ring}").status() == if is_empty { 204 } else { 409 }
@@ -588,8 +598,9 @@ fn act(
 
   fits = model.accepts(wanted, 3)
   expect reply.status() == if fits { 204 } else { 409 }
-  if fits { maps = wanted }
-  fits
+  if not fits or wanted == maps { return false }
+  maps = wanted
+  true
 }
 
 fn named(maps: [List<Mapping>]) -> List<(Str, List<Mapping>)> {
@@ -628,13 +639,13 @@ test "the server agrees with the model, through pushes, deletions and power fail
     }
 
     for (target, action) in actions {
-      was_taken = act(admin, target.name, edit maps[Int(target)], action)
+      has_changed = act(admin, target.name, edit maps[Int(target)], action)
       expect_traces(admin, target.name, maps[Int(target)])
       for at, ring in RingName.all {
         export = admin.get("/rings/{ring.name}/export")
         expect export.body
           == `{"name":"` + ring.name + `","slots":3,` + maps_of(named(maps[at]))[1..]
-        expect (export.header("etag") != etags[at]) == (was_taken and ring == target)
+        expect (export.header("etag") != etags[at]) == (has_changed and ring == target)
         etags[at] = export.header("etag")
       }
     }
@@ -1322,8 +1333,8 @@ fn read_everything(admin: TestClient, maps: [List<Mapping>]) -> List<Reading> {
 // The scope whose tag a push has to have.
 fn Action.scope(self) -> Size {
   match self {
-    :lay_at_one_node(at, _) | :clear_node(at) => at
-    :lay_circuit(_) | :clear_all | :delete_and_create | :crash => 4
+    :lay_at_one_node(at, _) | :clear_node(at) | :repeat_node(at) => at
+    :lay_circuit(_) | :clear_all | :repeat_all | :reverse_node(_) | :delete_and_create | :crash => 4
   }
 }
 
@@ -1351,14 +1362,14 @@ test "a push with If-Match only replaces what its sender read, and a node's tag 
       header: Text? = if sent is :star { "*" } else { held?.tag }
       client = if header is some(tag) { if_match(admin, tag) } else { admin }
       has_stale_tag = held is some(reading) and reading.tag != before[scope].tag
-      _ = act(client, "metro", edit maps, action, has_stale_tag)
+      has_changed = act(client, "metro", edit maps, action, has_stale_tag)
 
       after = read_everything(admin, maps)
       for at in 0..4 {
         expect (after[at].tag == before[at].tag) == (after[at].maps == before[at].maps)
       }
 
-      if has_stale_tag and action is not :delete_and_create { expect after == before }
+      expect (after[4].tag != before[4].tag) == has_changed
 
       // So a tag that was accepted came with the very maps that its push replaced.
       for now in after {

@@ -144,7 +144,12 @@ pub fn State.push(edit self, name: Str, nodes: [Node], version: Str, basis: Basi
       and (old self).still_has(name, basis)
       and breaks_no_rule(was, nodes))
   claim if succeeds and (old self).stored(name) is some(was) {
-    @stored(name) == with_maps(was, nodes) and @heads.row(name)?.version == version
+    @stored(name) == with_maps(was, nodes)
+      and if @stored(name) == was {
+        identical(self, old self)
+      } else {
+        @heads.row(name)?.version == version
+      }
   }
 
   claim @differs_only_in(old self, name)
@@ -210,6 +215,15 @@ pub State is saved_state.Stored {
     })
 
     tx.guard_rule("a ring's version changes with its maps", new_version)
+
+    // Otherwise every client would download the same export again.
+    new_maps = heads.all_changes(before.heads, (name, old_head, new_head) => {
+      layout = old_head?.layout else return true
+      new_head is none
+        or layout.nodes.any(node => after.node(name, node) != before.node(name, node))
+    })
+
+    tx.guard_rule("a ring's version only changes with its maps", new_maps)
 
     if not tx.skips_proof {
       proved require if before.is_valid() { after.is_valid() }

@@ -21,7 +21,14 @@ fn is_allowed(make_edit: fn(edit State)) -> Bool {
 
 test "a ring keeps its nodes and slots" {
   turned = Head { layout: Layout { nodes: ["b", "a"], slots: 9 }, version: "v2" }
-  expect not is_allowed(state => state.heads.put("metro", turned))
+  expect not is_allowed(state => {
+    // It has a new map too, so that no other rule refuses it.
+    state.push("metro", [node("b", [drop("x", :east, 1)])], "v2", :anything) catch _ {
+      panic("it fits")
+    }
+
+    state.heads.put("metro", turned)
+  })
 }
 
 test "a ring's version changes with its maps" {
@@ -32,6 +39,15 @@ test "a ring's version changes with its maps" {
 
   expect not is_allowed(state => state.push("metro", nodes, "v1", :anything) catch _ {
     panic("it fits")
+  })
+}
+
+test "a ring's version only changes with its maps" {
+  renewed = Head { layout: Layout { nodes: ["a", "b"], slots: 9 }, version: "v2" }
+  expect not is_allowed(state => state.heads.put("metro", renewed))
+  expect not is_allowed(state => {
+    state.heads.put("metro", renewed)
+    state.maps.put(("metro", "a"), NodeMap { mappings: Frozen.of(List<Mapping>()) })
   })
 }
 
