@@ -14,8 +14,6 @@
 - **Are the planners' spreadsheets set to English?** CSV marks names like `MAR1`, `jan-1` and `1 PM`,
   but not `OKT1` or `MAI1`, which a German one may read as dates. The sure way is to mark every name
   that has a digit (`:codes` in src/spreadsheet.stet), but Excel would then show `'bank-1`.
-- **Should a push that changes nothing keep the ETag?** It doesn't, so a script that repeats its maps
-  on a timer makes everyone download the whole export again.
 - **Should an admin give their password to add a person?** A key takes it, so that a stolen session
   can't outlast itself. But a stolen admin's session can add another admin, who stays until removed.
 - **Does every export have to fit in one push?** One that stores over 64 MiB, as a million mappings
@@ -31,6 +29,7 @@
 6. Nobody reads or changes a ring without an account or that ring's own key.
 7. A push with `If-Match` never replaces a map that differs from the one that its sender read,
    however pushes race.
+8. An export's tag changes when a map of its ring changes, and only then.
 
 ## Other rules
 - A push replaces the whole map of each node that it names. With no `If-Match`, or with `*`, the
@@ -40,7 +39,11 @@
 - A push gets 400, 401, 403 or 404 before 412, and 412 before a 409 for its maps.
 - A node's tag depends only on its mappings and on its own and its ring's names. So it outlasts
   restarts, and is good again if the map is put back as it was. An export's old tag never is.
-- Mappings come back in the order that they were pushed.
+- A push that's retried with its `Idempotency-Key` gets the first reply, with the tag of the map that
+  it sent, even if the node has changed since.
+- Mappings come back in the order that they were pushed, so a new order is a change.
+- A push that leaves every map as it was gets 204, and every tag stays. A node that has never had a
+  map counts as having an empty one.
 - A through keeps its direction. A chain of throughs may not come back to a node, even with no add.
 - A mapping that nothing feeds is exported, but is in no trace. A circuit with no add gets 404.
 - To move a live circuit to another slot, change both nodes in one push, or have the receiver expect

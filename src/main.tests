@@ -1401,3 +1401,29 @@ test "a push that changes nothing doesn't make anyone download the ring again" {
     expect revalidate(admin, "export", tag) == 200 and revalidate(admin, "export.csv", tag) == 200
   })
 }
+
+test "a push that finds its map already there is only acknowledged once that map is safe" {
+  with_server(() => {
+    admin = set_up_drops()
+    replies = simulate(() => tasks.map_index(2, _ => push(admin, "a", both_adds())))
+    power_loss()
+    start([])
+    if replies.any(reply => reply.end is :status(204)) {
+      expect admin.get("/rings/metro/nodes/a").body == map_of(both_adds())
+    }
+  })
+}
+
+test "a push that changed nothing isn't done again when it's retried with its idempotency key" {
+  with_server(() => {
+    admin = set_up_drops()
+    script = admin.with_header("idempotency-key", "one-push-sent-twice")
+    first = push(script, "a", [])
+    expect push(admin, "a", both_adds()).status() == 204
+
+    // Its tag is that of the map that it sent, so it can't lead to a push over the newer one.
+    retry = push(script, "a", [])
+    expect retry.status() == 204 and retry.header("etag") == first.header("etag")
+    expect admin.get("/rings/metro/nodes/a").body == map_of(both_adds())
+  })
+}

@@ -13,7 +13,8 @@ import ./wiring
 // Every push checks the whole ring while other writers wait, and this quota keeps that short.
 pub const max_mappings_per_ring = 1_000_000
 
-// `version` is new after every change, and is never used again, even by a ring of the same name.
+// `version` is new whenever a map changes, and is never used again, even by a ring of the same
+// name.
 pub data Head { layout: Layout, version: Text }
 
 // A row for each node, so that a push writes only the nodes that it names.
@@ -192,7 +193,9 @@ pub fn State.push(edit self, name: Str, nodes: [Node], version: Str, basis: Basi
   }
 
   wiring.check(ring)
-  self = draft
+
+  // Scripts repeat their maps, and a new version would have everyone download the ring again.
+  if ring != @ring(name) { self = draft }
 }
 
 pub State is saved_state.Stored {
