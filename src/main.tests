@@ -1427,3 +1427,30 @@ test "a push that changed nothing isn't done again when it's retried with its id
     expect admin.get("/rings/metro/nodes/a").body == map_of(both_adds())
   })
 }
+
+// Has `admin` ask to add eve, with `admin_password` if there is one.
+fn request_eve(admin: TestClient, role: Str, admin_password: Str?) -> Reply {
+  var person = json.object().put("name", "eve").put("password", "eve password").put("role", role)
+  if admin_password is some(typed) { person = person.put("admin_password", typed) }
+  admin.post("/people", person.finish())
+}
+
+// Whether she's listed, which has to agree with whether she can log in.
+fn has_eve(admin: TestClient) -> Bool {
+  is_listed = admin.get("/people").contains(`"name":"eve"`)
+  login = anonymous().post("/login", "name=eve&password=eve+password", :form)
+  expect login.status() == if is_listed { 200 } else { 401 }
+  is_listed
+}
+
+test "adding a person of any role takes the admin's own password" {
+  with_server(() => {
+    (admin, role) = (log_in("root"), each("admin", "planner", "engineer"))
+    expect request_eve(admin, role, none).status() == 400 and not has_eve(admin)
+
+    wrong = request_eve(admin, role, "a wrong guess")
+    expect wrong.status() == 403 and wrong.text_at("error") == "bad_password" and not has_eve(admin)
+
+    expect request_eve(admin, role, "root password").status() == 201 and has_eve(admin)
+  })
+}
