@@ -8,6 +8,9 @@ limits src/main.stet
   may edit ($DATA or data) including $MORE_DATA
   // A route that takes keys has to take an access.OnRing, or one ring's key would open the others.
   only src/access, src/accounts, src/rings may use http.SignedIn.admit
+  // These would add a person without an admin's password.
+  nobody may use members.sign_up, members.sign_up_and_log_in, members.sign_up_by_name, members.sign_up_with_identity, members.sign_up_as_guest
+  only src/main may use members.add_admin_from_env, members.add_admin_from_env_with
   // Such a change would be left out of the proof that every stored ring is sound.
   nobody may use saved_state.Tx.skip_proof
   // It marks the names that a spreadsheet would change.

@@ -19,6 +19,10 @@ import ./rings
 import ./state { database }
 import ./traces
 
+// The one route that adds people is proved to take an admin's password. package.stet rules out the
+// library's other ways.
+claim never uses members.add_account except [people.add, members.add_admin_from_env]
+
 fn add_routes(edit router: http.Router<Text>) {
   accounts.add_routes(edit router)
   people.add_routes(edit router)

@@ -28,6 +28,11 @@ fn list(_: Staff<Text>) -> People {
 }
 
 fn add(admin: Staff<Text>, request: Request, new: NewPerson) -> Response {
+  // Nobody is added until this caller's own password has been confirmed.
+  claim before members.add_account(_, _, _, _) {
+    any members.confirm_password(_, by, _, _) returned _ { by.id == admin.id }
+  }
+
   password = members.hash_password(new.password, database)
   database.write(request, admin, (_, tx) => {
     member = members.add_account(edit tx, new.name, password, database)
