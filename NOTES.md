@@ -14,8 +14,6 @@
 - **Are the planners' spreadsheets set to English?** CSV marks names like `MAR1`, `jan-1` and `1 PM`,
   but not `OKT1` or `MAI1`, which a German one may read as dates. The sure way is to mark every name
   that has a digit (`:codes` in src/spreadsheet.stet), but Excel would then show `'bank-1`.
-- **Should an admin give their password to add a person?** A key takes it, so that a stolen session
-  can't outlast itself. But a stolen admin's session can add another admin, who stays until removed.
 - **Does every export have to fit in one push?** One that stores over 64 MiB, as a million mappings
   with the longest names do, gets 413. It has to be pushed in parts, each circuit from its drop back.
 
@@ -30,6 +28,7 @@
 7. A push with `If-Match` never replaces a map that differs from the one that its sender read,
    however pushes race.
 8. An export's tag changes when a map of its ring changes, and only then.
+9. Nobody is added through a request without an admin's own password.
 
 ## Other rules
 - A push replaces the whole map of each node that it names. With no `If-Match`, or with `*`, the
@@ -60,8 +59,12 @@
 - A key is shown once. It ends when it's revoked, its ring is deleted or its maker is removed, but
   not when they change their password. A ring has at most 1,000 keys.
 - A push that's still arriving when its key or account ends gets 401, and changes nothing.
+- A request to add a person or make a key that's still arriving when its session ends gets 503, and
+  changes nothing.
 - An export that has begun may go on for up to 30 s after its key or account ends.
 - A download may take any time, on a link of 2,400 bit/s or more. It's cut off after 15 minutes with
   no progress, or sooner if the server is full or stopping, and then has to be started again.
+- Adding a person gets 400 without `admin_password`, and 403 `bad_password` if it's wrong. Wrong
+  guesses there and when making a key count towards one limit.
 - An admin may remove anyone but themselves. To change a role or replace a forgotten password,
   remove the person and add them again.

@@ -1,5 +1,6 @@
 // Who may do what.
 import error
+import server/account { Password }
 import server/api_keys
 import server/http
 import server/members
@@ -46,6 +47,17 @@ pub OnRing is verbs.Caller<Text> {
 
     OnRing { caller: by, ring: given.ring }
   }
+}
+
+// An admin has to give their password, so that a stolen session can't add an account that outlasts
+// it.
+pub fn permission_to_add(
+  request: http.Request,
+  admin: http.Staff<Text>,
+  password: Password,
+) -> members.Permission {
+  members.confirm_password(request, http.caller_of_staff(admin), password, database)
+  members.as_staff(admin)
 }
 
 // An admin may remove anyone else, even another admin who has left. So there's always one admin.

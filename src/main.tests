@@ -654,7 +654,11 @@ test "the server agrees with the model, through pushes, deletions and power fail
 
 // Returns the new person, signed in, and their id.
 fn hire(admin: TestClient, name: Str, role: Str) -> (TestClient, Text) {
-  person = json.object().put("name", name).put("password", "{name} password").put("role", role)
+  person = json.object()
+    .put("name", name)
+    .put("password", "{name} password")
+    .put("role", role)
+    .put("admin_password", "{admin.name} password")
   id = admin.post("/people", person.finish()).text_at("id")
   (log_in(name), id)
 }
@@ -675,6 +679,7 @@ test "engineers push maps, planners also set up rings, and admins also manage pe
     expect planner.delete("/people/{engineer_id}").status() == 403
     expect planner.post("/people", `{"name":"al","password":"al password","role":"admin"}`).status()
       == 403
+    expect request_eve(planner, "admin", "pat password").status() == 403
     expect admin.get("/people").contains(`"name":"pat","role":"planner"`)
 
     (second_admin, _) = hire(admin, "al", "admin")
@@ -926,6 +931,9 @@ test "a guest or another ring's key can't tell what a ring holds, or that it exi
     _ = worlds.secretly(owner: admin, outsiders: [script, anonymous()], () => {
       if hides_ring { admin.post("/rings", metro) } else { push_all(admin, a_to_c("x", 7)) }
     })
+
+    admin_id = admin.get("/people").text_at("people.0.id")
+    for outsider in [script, anonymous()] { _ = outsider.delete("/people/{admin_id}") }
 
     // The same names in the script's own ring mustn't clash with the hidden ones.
     expect script.patch("/rings/rural/nodes", maps_of(a_to_c("x", 8))).status() == 204
@@ -1452,5 +1460,62 @@ test "adding a person of any role takes the admin's own password" {
     expect wrong.status() == 403 and wrong.text_at("error") == "bad_password" and not has_eve(admin)
 
     expect request_eve(admin, role, "root password").status() == 201 and has_eve(admin)
+  })
+}
+
+test "neither another admin's password nor the new person's will do" {
+  with_server(() => {
+    (admin, _) = hire(log_in("root"), "al", "admin")
+    refused = request_eve(admin, "admin", each("root password", "eve password"))
+    expect refused.status() == 403 and not has_eve(admin)
+  })
+}
+
+test "guesses at an admin's password are limited just as when making a key, and count together" {
+  with_server(() => {
+    root = set_up_metro()
+    admins = ["al", "bo", "cy"].map(name => hire(root, name, "admin").0)
+
+    // The first only asks for keys, the second only adds people, and the third does both.
+    outcomes = List.filled_by(3, who => {
+      statuses = tasks.map_index(20, i => {
+        if who == 0 or (who == 2 and i % 2 == 0) {
+          admins[who].post("/rings/metro/keys", `{"label":"a","password":"a wrong guess"}`).status()
+        } else {
+          request_eve(admins[who], "admin", "a wrong guess").status()
+        }
+      })
+
+      statuses.sorted()
+    })
+
+    expect outcomes[0].count(status => status == 429) > 10
+      and outcomes == List.filled(3, outcomes[0])
+    expect not has_eve(root)
+  })
+}
+
+test "a request to add a person that's still arriving when its password ends adds nobody" {
+  with_server(() => {
+    root = log_in("root")
+    (admin, id) = hire(root, "al", "admin")
+    is_removed = each(true, false)
+    change = `{"old_password":"al password","new_password":"known only to him"}`
+    statuses = tasks.map_index(2, i => {
+      if i == 0 {
+        return request_eve(admin.with_slow_body(20s), "admin", "al password").status()
+      }
+
+      wait(10s)
+      if is_removed {
+        root.delete("/people/{id}").status()
+      } else {
+        admin.post("/me/password", change).status()
+      }
+    })
+
+    // That's how the library's check of a password answers once the session is gone.
+    expect statuses == [503, if is_removed { 204 } else { 200 }]
+    expect not has_eve(root)
   })
 }

@@ -1,5 +1,6 @@
 // The routes by which admins manage accounts. Nobody signs up by themselves.
 import json { Json }
+import server/account { Password }
 import server/http { Created, Reply, Request, Response, Staff }
 import server/members
 import server/verbs { Verbs }
@@ -15,7 +16,7 @@ pub fn add_routes(edit router: http.Router<Text>) {
 
 data Person is Json { id: Text, name: Text, role: Role }
 data People is Json { people: List<Person> }
-data NewPerson is Json { name: Text, password: Text, role: Role }
+data NewPerson is Json { name: Text, password: Text, role: Role, admin_password: Password }
 
 fn list(_: Staff<Text>) -> People {
   people = database.members().list().items.map(member => {
@@ -33,10 +34,11 @@ fn add(admin: Staff<Text>, request: Request, new: NewPerson) -> Response {
     any members.confirm_password(_, by, _, _) returned _ { by.id == admin.id }
   }
 
+  permission = access.permission_to_add(request, admin, new.admin_password)
   password = members.hash_password(new.password, database)
   database.write(request, admin, (_, tx) => {
     member = members.add_account(edit tx, new.name, password, database)
-    members.set_role(edit tx, member.id, new.role.rank, members.as_staff(admin), database)
+    members.set_role(edit tx, member.id, new.role.rank, permission, database)
     Created(Person { id: member.id, name: member.name, role: new.role }).respond()
   })
 }
