@@ -1,7 +1,7 @@
 #!/usr/bin/env python3
 """Runs the largest rings through the built server, and reads them back after a kill."""
 import csv, io, json
-from harness import call, lay, log_in, start
+from harness import call, call_for_tag, lay, log_in, start
 
 QUOTA = 1_000_000
 
@@ -13,15 +13,23 @@ def load(name, node_count, slots, spans, name_size):
     call("PATCH", f"{ring}/nodes", 204, {"nodes": nodes})
 
     mappings = nodes[1]["mappings"]
-    call("PUT", f"{ring}/nodes/n1", 204, {"mappings": mappings})
-    assert json.loads(call("GET", f"{ring}/nodes/n1", 200)) == {"mappings": mappings}
+    _, first_tag = call_for_tag("PUT", f"{ring}/nodes/n1", 204, {"mappings": mappings})
+    body, tag = call_for_tag("GET", f"{ring}/nodes/n1", 200)
+    assert (json.loads(body), tag) == ({"mappings": mappings}, first_tag)
+
+    # Only the very end of the map changes, so its tag has to cover all of it.
+    mappings[-2:] = reversed(mappings[-2:])
+    _, tag = call_for_tag("PUT", f"{ring}/nodes/n1", 204, {"mappings": mappings}, {"if-match": first_tag})
+    assert b"stale" in call("PUT", f"{ring}/nodes/n1", 412, {"mappings": []}, {"if-match": first_tag})
+    call("GET", f"{ring}/nodes/n1", 304, headers={"if-none-match": tag})
 
     misconnected = mappings[:-1] + [dict(mappings[-1], circuit="another")]
     assert b"misconnected" in call("PUT", f"{ring}/nodes/n1", 409, {"mappings": misconnected})
     assert b"ring_full" in call("PUT", f"{ring}/nodes/n1", 409, {"mappings": mappings * 2})
 
     assert json.loads(call("GET", f"{ring}/trace?circuit={circuit}", 200))["hops"] == hops
-    rows = csv.reader(io.StringIO(call("GET", f"{ring}/export.csv", 200).decode("utf-8-sig")))
+    sheet, export_tag = call_for_tag("GET", f"{ring}/export.csv", 200)
+    rows = csv.reader(io.StringIO(sheet.decode("utf-8-sig")))
     assert next(rows)[0] == "node"
     for node in nodes:
         for mapping in node["mappings"]:
@@ -29,6 +37,9 @@ def load(name, node_count, slots, spans, name_size):
             assert (row[0], row[2]) == (node["name"], mapping["circuit"]), row
             assert (row[5], row[7]) == (str(mapping.get("in_slot", "")), str(mapping.get("out_slot", ""))), row
     assert next(rows, None) is None
+
+    call("PATCH", f"{ring}/nodes", 204, {"nodes": nodes}, {"if-match": export_tag})
+    call("GET", f"{ring}/export", 304, headers={"if-none-match": export_tag})
     return {"name": name, "slots": slots, "nodes": nodes}
 
 

@@ -38,6 +38,9 @@ try:
     assert (json.loads(export), tag) == ({"name": "metro", "slots": 63, "nodes": NODES}, EXPORT_TAG)
     assert call_for_tag("GET", f"{RING}/export.csv", 200) == (SHEET.encode(), EXPORT_TAG)
 
+    call("PATCH", f"{RING}/nodes", 204, {"nodes": NODES}, {"if-match": EXPORT_TAG})
+    call("GET", f"{RING}/export", 304, headers={"if-none-match": EXPORT_TAG})
+
     for node in NODES:
         path = f"{RING}/nodes/{node['name']}"
         body, tag = call_for_tag("GET", path, 200)

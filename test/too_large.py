@@ -59,7 +59,12 @@ try:
     call("PATCH", NODES, 204, {"nodes": drops})
     call("PATCH", NODES, 204, {"nodes": too_much[:1]})
     call("PATCH", NODES, 204, {"nodes": too_much[1:]})
-    assert export()[1] == too_much
+    after = export()
+    assert after[1] == too_much
+
+    # Repeating them all stores nothing, so it fits in one push.
+    call("PATCH", NODES, 204, {"nodes": too_much})
+    assert export() == after
 
     server.terminate()
     assert server.wait(30) == 0
