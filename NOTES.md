@@ -1,21 +1,8 @@
 # Notes
 
 ## Open questions
-- **How is a circuit built one node at a time?** If both ends of every span had to agree exactly,
-  no single node could ever be changed. So a node may *expect* a slot that nobody sends yet, but may
-  never *send* on a slot that its neighbour doesn't expect. A circuit is built from its drop back to
-  its add, and taken down from its add. Several nodes can also be changed in one request.
-- **What is "misconnected"?** Every mapping names its circuit. A slot is misconnected if the next
-  node doesn't expect it, or expects another circuit on it.
-- **Is a circuit one-way?** Yes, since a trace has one add and exactly one drop. A two-way service
-  is two circuits, with two names. There's no drop-and-continue, and no protection copy.
-- **Who may do what?** The spec doesn't say. One server serves one operator, nobody signs up by
-  themselves, and everyone who has an account may read and push to every ring.
-- **Are the planners' spreadsheets set to English?** CSV marks names like `MAR1`, `jan-1` and `1 PM`,
-  but not `OKT1` or `MAI1`, which a German one may read as dates. The sure way is to mark every name
-  that has a digit (`:codes` in src/spreadsheet.stet), but Excel would then show `'bank-1`.
-- **Does every export have to fit in one push?** One that stores over 64 MiB, as a million mappings
-  with the longest names do, gets 413. It has to be pushed in parts, each circuit from its drop back.
+- **Should an admin give their password to remove a person?** They don't, so a stolen admin's session
+  can't add anyone, but can remove everyone else, and the keys that they made.
 
 ## Rules that must always hold
 1. Whatever a node sends lands on a slot where the next node expects that same circuit.
@@ -31,6 +18,14 @@
 9. Nobody is added through a request without an admin's own password.
 
 ## Other rules
+- A node may *expect* a slot that nobody sends, but may never *send* on one that its neighbour doesn't
+  expect. So a circuit is built from its drop back to its add, and taken down from its add.
+- Every mapping names its circuit. A slot is misconnected if the next node doesn't expect it, or
+  expects another circuit on it.
+- A circuit is one-way, so a two-way service is two circuits with two names. There's no
+  drop-and-continue, and no protection copy.
+- One server serves one operator. Nobody signs up by themselves, and every engineer, planner and
+  admin may read and push to every ring.
 - A push replaces the whole map of each node that it names. With no `If-Match`, or with `*`, the
   later of two pushes wins.
 - `If-Match` is one tag, exactly as it was given. A list of tags, a tag without its `W/` and an empty
@@ -50,12 +45,14 @@
 - A ring's nodes and slots can't be changed. To do that, export it, and push the maps to a new ring.
 - A ring has 2 to 256 nodes, up to 65,535 slots and up to 1,000,000 mappings (409 `ring_full`). A
   push may be 128 MiB, and may store 64 MiB (413).
+- An export that's too large for one push goes back in parts, each circuit from its drop back.
 - A ring's or a node's name is 1 to 64 letters, digits, dots, dashes or underscores, and begins with
   a letter or digit. A circuit's is 1 to 100 bytes, with no control characters. Case matters.
 - A circuit that was stored with one of the control characters U+0080 to U+009F is still read and
   traced, but has to be renamed before its nodes can be pushed again.
 - In CSV, a name that a spreadsheet would run, or turn into a number, a date or a time, has a ' before
   it. A plain `12` has none, since it's shown unchanged. JSON is exact.
+- CSV marks dates and times in English only: `MAR1`, `jan-1` and `1 PM`, but not `OKT1` or `MAI1`.
 - A key is shown once. It ends when it's revoked, its ring is deleted or its maker is removed, but
   not when they change their password. A ring has at most 1,000 keys.
 - A push that's still arriving when its key or account ends gets 401, and changes nothing.

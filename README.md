@@ -34,29 +34,51 @@ Build a circuit from its drop back to its add, and then trace it and export the 
 East goes from each node to the next in the ring's list, and from the last to the first. West goes
 the other way. Slots are numbered from 1.
 
+A push replaces a node's whole map. So to edit one safely, read it, and send its `ETag` back as
+`If-Match`, exactly as it came:
+
+    TAG=$(curl -s $URL/rings/metro/nodes/c --oauth2-bearer $KEY -o c.json -w '%header{etag}')
+    python3 -c 'import json; m = json.load(open("c.json"))
+    m["mappings"].append({"kind": "drop", "circuit": "shop-2", "direction": "east", "in_slot": 8})
+    json.dump(m, open("c.json", "w"))'
+    curl -X PUT $URL/rings/metro/nodes/c --oauth2-bearer $KEY -H "If-Match: $TAG" --json @c.json
+
+If someone else changed that map meanwhile, you get 412 `stale` and nothing changes, so read it and
+make your edit again. Otherwise the reply has the node's new tag. A `PATCH` takes the tag of the
+ring's export in the same way. With no `If-Match`, or with `*`, the later push wins.
+
 ## Routes
 
 | Route | What it does | Who may |
 |-|-|-|
 | `PUT /rings/:ring/nodes/:node` | Replaces a node's map with `{mappings}` | engineer, key |
 | `PATCH /rings/:ring/nodes` | Replaces several at once: `{nodes: [{name, mappings}]}`, as in an export | engineer, key |
-| `GET /rings/:ring/nodes/:node` | Shows a node's map | engineer, key |
+| `GET /rings/:ring/nodes/:node` | Shows a node's map, with its `ETag` | engineer, key |
 | `GET /rings/:ring/trace?circuit=…`, `trace.csv?circuit=…` | Traces a circuit | engineer, key |
 | `GET /rings/:ring/export`, `export.csv` | Exports the ring | engineer, key |
 | `GET /rings` | Lists rings, 100 at a time. Pass `next` back as `?from=` | engineer |
 | `POST /rings`, `DELETE /rings/:ring` | Creates `{name, nodes, slots}`, or deletes an empty ring | planner |
 | `POST`, `GET /rings/:ring/keys`, `DELETE …/keys/:id` | Makes a key from `{label, password}`, lists or revokes | planner |
-| `POST`, `GET /people`, `DELETE /people/:id` | Adds `{name, password, role}`, lists or removes | admin |
+| `POST`, `GET /people`, `DELETE /people/:id` | Adds `{name, password, role, admin_password}`, lists or removes | admin |
 | `POST /logout`, `POST /me/password` | Logs out, or takes `{old_password, new_password}` | engineer |
 | `POST /login`, `GET /healthz` | Gives a token for `{name, password}`, or says that it's up | anyone |
 
 A planner may do all that an engineer may, and an admin all that a planner may. A key works only on
-its own ring. Exports and long traces are gzipped for a client that accepts it. Send an export's
-`ETag` back as `If-None-Match`, and you get 304 until something is pushed.
+its own ring. `admin_password` is the caller's own. Exports, long maps and long traces are gzipped
+for a client that accepts it. Send the `ETag` of an export or a map back as `If-None-Match`, and you
+get 304 until its mappings change. A push that repeats what's there changes no tag.
 
-A push gets 204, or 409 with the first fault that was found. Its `error` is `not_expected`,
-`misconnected`, `sent_twice`, `received_twice`, `added_twice`, `loops` or `no_such_slot`. `at` has
-the node and the mapping, and `other` has the one that it clashes with, if there is one.
+A push gets 204, 412 if it's stale, or 409 with the first fault that was found. Its `error` is then
+`not_expected`, `misconnected`, `sent_twice`, `received_twice`, `added_twice`, `loops` or
+`no_such_slot`. `at` has the node and the mapping, and `other` has the one that it clashes with, if
+there is one.
+
+## Limits
+
+- In CSV, a name like `MAR1` or `1 PM` has a ' before it, so that a spreadsheet doesn't show it as a
+  date or a time. That's for English only, so one that's set to German may still convert `OKT1`.
+- One push may send 128 MiB and store 64 MiB, and gets 413 beyond that. A million mappings with the
+  longest names are too many, so such an export goes back in parts, each circuit from its drop back.
 
 ## What's proved, and what's tested
 
@@ -68,9 +90,10 @@ as a second drop for a circuit, or a circuit whose add is gone. Nothing warns of
 
 Proved of the stored rings (src/state.stet, src/wiring.stet):
 - The check accepts every sound ring, and no other.
-- A push is accepted just when its ring and nodes exist, and the ring that it would leave is sound
-  and has at most a million mappings. The nodes that it names then have exactly the mappings that
-  were sent, in order, and every other node and ring is as it was. A refused push changes nothing.
+- A push is accepted just when its ring and nodes exist, any tag that it asks for is the current one,
+  and the ring that it would leave is sound and has at most a million mappings. The nodes that it
+  names then have exactly the mappings that were sent, in order, and every other node and ring is as
+  it was. A refused push changes nothing, and nor does one that leaves every map as it was.
 - Every stored ring is sound after every change, by any route, including one that's added later.
 - A ring keeps its nodes and slots. A new one starts empty, and only an empty one is deleted.
 - In a sound ring, whatever a node sends is received by its neighbour, and never as another circuit.
@@ -81,22 +104,31 @@ Proved of their traces (src/traces.stet, src/tracing.stet):
   visiting a node twice. The mappings allow no other trace of that circuit.
 - Two circuits' traces never use the same slot of a span in one direction.
 
-Proved of access (src/access.stet): the check in front of pushes, maps, traces and exports lets in
-only a member, or a key for that very ring.
+Proved of access (src/access.stet, src/people.stet):
+- The check in front of pushes, maps, traces and exports lets in only a member, or a key for that
+  very ring.
+- `POST /people` adds nobody until the library has confirmed the caller's own password. The compiler
+  checks that no other route adds an account or signs anyone up.
 
 Where the proofs stop:
 - They take Stet's libraries on trust, including the store's tables and who is signed in.
 - They begin with a push that has been read, and end at a ring or a trace as a value. A push that
   fits can still be refused for its size, for a name, or because the server is out of time or room.
+- They compare tags, and don't say how one is made. A node's is 128 bits of its map's SHA-256, and an
+  export's is an id that's new with each change.
 - Soundness is proved from an empty server on. Stored rings aren't checked again at startup.
 
 Checked as a request is read: the limits on names, nodes and slots, that a ring's nodes have different
 names, and that an add only sends, a drop only receives and a through does both. Checked on every
-change: that a ring's ETag changes with its maps.
+change: that an export's ETag changes when a map of its ring does, and only then.
 
 Only tested:
 - That the routes pass on what was sent, and answer with the right status. The whole server is
   compared with a slow model, through pushes, deletions and power failures.
+- That a node's tag changes just when its mappings do, and that no tag comes with two different maps.
+  So it's tested, with races too, that a push with `If-Match` only replaces what its sender read.
+- The order of a push's refusals, and the limit on guesses at an admin's password.
+- That data from before nodes had tags still opens, in the built server.
 - That a refusal blames mappings that really have its problem.
 - The JSON, CSV and gzip that are sent, and that an export shows one moment. The marks that keep a
   spreadsheet from changing a name are tested as text, and not in a real spreadsheet.
@@ -108,4 +140,5 @@ Only tested:
 - Rings of a million mappings, in the built server. Each push checks its whole ring while other
   writes wait, which took about 0.25 s at 400,000 mappings and 0.5 to 1 s at a million. A push that
   has waited 30 s for its turn gets 503, and has to be sent again. An export of a million took about
-  1 s.
+  1 s. Making the tag of the largest map took 0.1 s, or 0.3 s if its names were all quotation marks.
+  A read or a `PUT` does that once, and a `PUT` with a tag does it twice.
