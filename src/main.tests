@@ -1358,7 +1358,15 @@ test "a push with If-Match only replaces what its sender read, and a node's tag 
   with_server(() => {
     admin = log_in("root")
     expect admin.post("/rings", ring_json("metro", node_names, 3)).status() == 201
-    var maps = lay(4, []), history = List.filled(4, read_everything(admin, maps))
+    var maps = lay(4, []), history = List.filled(3, read_everything(admin, maps))
+
+    // Few drawn pushes fit, so begin with maps to change, and with old tags for every node.
+    for at in 0..4 {
+      maps[at] = [drop("spare", :east, 3), drop("spare", :west, 3)]
+      expect push(admin, node_names[at], maps[at]).status() == 204
+    }
+
+    history.insert(0, read_everything(admin, maps))
     for (sent, action) in actions {
       (scope, before) = (action.scope(), copy history[0])
       held: Reading? = match sent {
