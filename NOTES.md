@@ -1,8 +1,7 @@
 # Notes
 
 ## Open questions
-- **Should an admin give their password to remove a person?** They don't, so a stolen admin's session
-  can't add anyone, but can remove everyone else, and the keys that they made.
+None.
 
 ## Rules that must always hold
 1. Whatever a node sends lands on a slot where the next node expects that same circuit.
@@ -16,6 +15,11 @@
    however pushes race.
 8. An export's tag changes when a map of its ring changes, and only then.
 9. Nobody is added through a request without an admin's own password.
+10. An order takes only free slots, and neither an order nor a release changes another circuit's
+    mappings, however requests race.
+11. An order is built whole or not at all, and gets `no_room` only when every way that an entry may
+    take has a full span.
+12. Each list of circuits or spans agrees with the export and the traces of one moment.
 
 ## Other rules
 - A node may *expect* a slot that nobody sends, but may never *send* on one that its neighbour doesn't
@@ -42,14 +46,29 @@
 - A mapping that nothing feeds is exported, but is in no trace. A circuit with no add gets 404.
 - To move a live circuit to another slot, change both nodes in one push, or have the receiver expect
   both slots for a while. Two mappings never send on one slot, even for the same circuit.
+- A slot is free on a span in one direction if nothing is sent or expected on it there.
+- An order builds its 1 to 1,000 entries in the order given, each at the end of its nodes' maps. With
+  no `direction`, it tries the way with fewer spans, east on a tie, and then the other way.
+- From its add on, a circuit takes the slot that stays free for the most spans of its way, the lowest
+  on a tie, and chooses again where that runs out.
+- An order gets 400, 401, 403 or 404 before 412, and 412 before 409. Then the first entry that can't
+  be built gets `circuit_exists` or else `no_room`, and `ring_full` comes last.
+- In an order, any `from` or `to` that isn't one of the ring's nodes gets 404, even if no node could
+  have that name. A span that `no_room` calls full may have been filled by the order's earlier entries.
+- An order that's retried with its `Idempotency-Key` isn't built again. It gets the first reply, or
+  409 `already_done` if that was over 1 MiB.
+- A release removes every mapping with the circuit's name, fed or not. If there's none it gets 404,
+  even with a stale `If-Match`.
+- Ordered mappings are ordinary ones, so a push may change or remove them.
 - A ring's nodes and slots can't be changed. To do that, export it, and push the maps to a new ring.
 - A ring has 2 to 256 nodes, up to 65,535 slots and up to 1,000,000 mappings (409 `ring_full`). A
-  push may be 128 MiB, and may store 64 MiB (413).
+  push may be 128 MiB, and may store 64 MiB (413). An order or a release may rewrite the whole ring.
 - An export that's too large for one push goes back in parts, each circuit from its drop back.
 - A ring's or a node's name is 1 to 64 letters, digits, dots, dashes or underscores, and begins with
   a letter or digit. A circuit's is 1 to 100 bytes, with no control characters. Case matters.
-- A circuit that was stored with one of the control characters U+0080 to U+009F is still read and
-  traced, but has to be renamed before its nodes can be pushed again.
+- A circuit that was stored with one of the control characters U+0080 to U+009F is still read,
+  traced, listed and released, but has to be renamed before its nodes can be pushed again. Other
+  circuits can still be ordered through them.
 - In CSV, a name that a spreadsheet would run, or turn into a number, a date or a time, has a ' before
   it. A plain `12` has none, since it's shown unchanged. JSON is exact.
 - CSV marks dates and times in English only: `MAR1`, `jan-1` and `1 PM`, but not `OKT1` or `MAI1`.
@@ -58,10 +77,10 @@
 - A push that's still arriving when its key or account ends gets 401, and changes nothing.
 - A request to add a person or make a key that's still arriving when its session ends gets 503, and
   changes nothing.
-- An export that has begun may go on for up to 30 s after its key or account ends.
+- An export or a list that has begun may go on for up to 30 s after its key or account ends.
 - A download may take any time, on a link of 2,400 bit/s or more. It's cut off after 15 minutes with
   no progress, or sooner if the server is full or stopping, and then has to be started again.
 - Adding a person gets 400 without `admin_password`, and 403 `bad_password` if it's wrong. Wrong
   guesses there and when making a key count towards one limit.
-- An admin may remove anyone but themselves. To change a role or replace a forgotten password,
-  remove the person and add them again.
+- An admin may remove anyone but themselves, and that takes no password. To change a role or replace
+  a forgotten password, remove the person and add them again.
