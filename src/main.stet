@@ -11,6 +11,7 @@ import server/members
 import server/saved_state
 import ./access { Role }
 import ./accounts
+import ./circuits
 import ./exports
 import ./keys
 import ./maps
@@ -30,6 +31,7 @@ fn add_routes(edit router: http.Router<Text>) {
   keys.add_routes(edit router)
   router.with(access.people_and_keys, group => {
     maps.add_routes(edit group)
+    circuits.add_routes(edit group)
     traces.add_routes(edit group)
     exports.add_routes(edit group)
   })

@@ -958,10 +958,13 @@ fn set_up_crew(name: Str) -> Customer {
   for ring in [name, "{name}-empty"] { _ = planner.post("/rings", metro.replace("metro", ring)) }
   (script, _) = new_script(planner, name)
   _ = script.patch("/rings/{name}/nodes", maps_of(a_to_c("{name}-circuit", 2)))
-  _ = engineer.put("/rings/{name}/nodes/d", map_of([drop("{name}-spare", :west, 1)]))
+  spares: List<Mapping> = [drop("{name}-spare", :west, 1), drop("{name}-unused", :west, 2)]
+  _ = engineer.put("/rings/{name}/nodes/d", map_of(spares))
   for path in ["trace", "trace.csv"] {
     _ = engineer.get("/rings/{name}/{path}?circuit={name}-circuit")
   }
+
+  _ = script.delete("/rings/{name}/circuits?circuit={name}-unused")
 
   password = "{name}-engineer password"
   change = json.object().put("old_password", password).put("new_password", password).finish()
@@ -972,7 +975,10 @@ fn set_up_crew(name: Str) -> Customer {
     people: [planner, renewed, script],
     staff: [admin],
     staff_only: ["/people", "/people/*"],
-    refused: [(renewed, "POST DELETE /rings/*"), (renewed, "GET /rings/:ring/keys")],
+    refused: [
+      (renewed, "POST DELETE /rings/* except /rings/:ring/circuits"),
+      (renewed, "GET /rings/:ring/keys"),
+    ],
   }
 }
 
@@ -1525,5 +1531,51 @@ test "a request to add a person that's still arriving when its password ends add
     // That's how the library's check of a password answers once the session is gone.
     expect statuses == [503, if is_removed { 204 } else { 200 }]
     expect not has_eve(root)
+  })
+}
+
+fn release(client: TestClient, circuit: Str) -> Reply {
+  client.delete("/rings/metro/circuits?circuit={circuit.percent_encode()}")
+}
+
+test "a release removes a circuit's mappings, fed or not, and the rest keep their order" {
+  with_server(() => {
+    (admin, name) = (set_up_metro(), "101/T1 Köln")
+    (first, last) = (drop("z", :east, 9), drop("101/t1 Köln", :east, 2))
+    expect push_all(admin, [
+      ("a", [add(name, :east, 1)]),
+      ("b", [first, drop(name, :west, 5), last, drop(name, :east, 1)]),
+      ("c", [last, first]),
+      ("d", [drop(name, :east, 3)]),
+    ]).status() == 204
+
+    (export_tag, tag_of_c) = (tag_of(admin, "export"), tag_of(admin, "nodes/c"))
+    expect release(admin, name).status() == 204
+    expect stored_maps(admin)
+      == [map_of([]), map_of([first, last]), map_of([last, first]), map_of([])]
+    expect tag_of(admin, "export") != export_tag and tag_of(admin, "nodes/c") == tag_of_c
+  })
+}
+
+test "a release gets 400, 401, 403 or 404 before 412, and changes nothing if it's refused" {
+  with_server(() => {
+    admin = set_up_metro()
+    old_tag = tag_of(admin, "export")
+    expect push_all(admin, a_to_c("x", 7)).status() == 204
+    expect admin.post("/rings", metro.replace("metro", "rural")).status() == 201
+
+    (late, tag) = (if_match(admin, old_tag), tag_of(admin, "export"))
+    expect late.delete("/rings/metro/circuits").status() == 400
+    expect release(late, "").status() == 400 and release(late, "x\n").status() == 400
+    expect release(if_match(anonymous(), old_tag), "x").status() == 401
+    expect release(if_match(new_script(admin, "rural").0, old_tag), "x").status() == 403
+    expect release(late, "y").status() == 404
+    expect late.delete("/rings/other/circuits?circuit=x").status() == 404
+    expect is_stale(release(late, "x"))
+    expect is_stale(release(if_match(admin, tag_of(admin, "nodes/a")), "x"))
+    expect tag_of(admin, "export") == tag
+
+    expect release(if_match(admin, each(tag[..], "*")), "x").status() == 204
+    expect release(admin, "x").status() == 404
   })
 }

@@ -11,7 +11,7 @@ import ./tags
 import ./wiring { Fault, Problem }
 
 // One push may load a whole ring.
-const large_push = http.Options { max_body: 128 << 20, memory: 1 << 30, cpu: 5s }
+pub const large_push = http.Options { max_body: 128 << 20, memory: 1 << 30, cpu: 5s }
 
 pub fn add_routes(edit router: http.Router<Text>) {
   router.read("GET /rings/:ring/nodes/:node", show)
@@ -52,8 +52,12 @@ fn push_one(user: OnRing, request: Request, node: Name, map: OneMap) -> Response
 }
 
 fn push_several(user: OnRing, request: Request, maps: SeveralMaps) -> Response {
-  basis: Basis = if if_match(request) is some(etag) { :export(etag) } else { :anything }
-  push(user, request, maps.nodes, basis, accepted: http.empty(204))
+  push(user, request, maps.nodes, export_basis(request), accepted: http.empty(204))
+}
+
+// What a request that may change any node was made from.
+pub fn export_basis(request: Request) -> Basis {
+  if if_match(request) is some(etag) { :export(etag) } else { :anything }
 }
 
 // The ETag that a push asks for, unless any will do. `check_preconditions` can't judge it, since

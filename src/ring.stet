@@ -34,6 +34,14 @@ pub fn Node.receiver(self, direction: Direction, slot: Slot) -> read Mapping? {
   @mappings.first_where(mapping => mapping.direction == direction and mapping.in_slot == slot)
 }
 
+pub fn Node.has_circuit(self, circuit: Str) -> Bool {
+  @mappings.any(mapping => mapping.circuit == circuit)
+}
+
+pub fn Node.without(self, circuit: Str) -> Node {
+  Node { name: @name, mappings: Frozen.of(@mappings.filter(mapping => mapping.circuit != circuit)) }
+}
+
 // A mapping, and the node that has it.
 pub data Placed is Json { node: Name, mapping: Mapping }
 

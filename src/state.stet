@@ -198,6 +198,13 @@ pub fn State.push(edit self, name: Str, nodes: [Node], version: Str, basis: Basi
   if ring != @ring(name) { self = draft }
 }
 
+// Removes every mapping that has the circuit's name, fed or not.
+pub fn State.release(edit self, name: Str, circuit: Str, version: Str, basis: Basis) {
+  nodes = @ring(name).nodes.filter(node => node.has_circuit(circuit))
+  if nodes.is_empty() { fail error.not_found("no mapping has that circuit's name") }
+  @push(name, nodes.map(node => node.without(circuit)), version, basis)
+}
+
 pub State is saved_state.Stored {
   keeps_members = true
 

@@ -15,7 +15,7 @@ pub fn add_routes(edit router: http.Router<Text>) {
 }
 
 // It's in the query and not the path, because circuits' names often have slashes.
-data Wanted is http.Query { circuit: Circuit }
+pub data Wanted is http.Query { circuit: Circuit }
 
 fn as_json(user: OnRing, request: Request, wanted: Wanted) -> Trace {
   find(request, user.ring, wanted.circuit)
