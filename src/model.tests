@@ -1,5 +1,5 @@
 // The rules in the spec's words, worked out slowly. It shares nothing with the code that it checks.
-import ./ring { Mapping }
+import ./ring { Direction, Mapping }
 
 pub fn accepts(maps: [List<Mapping>], slots: Int) -> Bool {
   everything = maps.flat_map(mappings => copy mappings)
@@ -50,4 +50,29 @@ fn path_from(maps: [List<Mapping>], at: Int, mapping: Mapping) -> List<(Int, Int
   next = (at + if mapping.direction is :east { 1 } else { -1 }).floor_mod(maps.size)
   receivers = maps[next].filter(it => it.direction == mapping.direction and it.in_slot == slot)
   List.filled(1, (at, next, Int(slot))) + path_from(maps, next, receivers[0])
+}
+
+pub fn next_node(size: Int, at: Int, direction: Direction) -> Int {
+  (at + if direction is :east { 1 } else { -1 }).floor_mod(size)
+}
+
+// The slots on which nothing is sent from node `at`, or expected by the next.
+pub fn free_slots(maps: [List<Mapping>], slots: Int, at: Int, direction: Direction) -> List<Int> {
+  List.filled_by(slots, i => i + 1).filter(slot => {
+    next = maps[next_node(maps.size, at, direction)]
+    not maps[at].any(it => it.direction == direction and it.out_slot == slot)
+      and not next.any(it => it.direction == direction and it.in_slot == slot)
+  })
+}
+
+// `free` has the free slots of each span of a way.
+pub fn choose_slots(free: [List<Int>]) -> List<Int> {
+  if free.is_empty() { return [] }
+  var best = 0, most = 0
+  for slot in free[0].sorted() {
+    spans = free.find_where(slots => not slots.has(slot)) else free.size
+    if spans > most { (best, most) = (slot, spans) }
+  }
+
+  List.filled(most, best) + choose_slots(free[most..])
 }
