@@ -1,5 +1,6 @@
 // The rules in the spec's words, worked out slowly. It shares nothing with the code that it checks.
 import ./ring { Direction, Mapping }
+import ./samples { add, drop, through }
 
 pub fn accepts(maps: [List<Mapping>], slots: Int) -> Bool {
   everything = maps.flat_map(mappings => copy mappings)
@@ -75,4 +76,56 @@ pub fn choose_slots(free: [List<Int>]) -> List<Int> {
   }
 
   List.filled(most, best) + choose_slots(free[most..])
+}
+
+// An entry of an order, with its nodes by position.
+pub data Request { circuit: Text, from: Int, to: Int, direction: Direction? }
+
+// `no_room` has each full span as (from, to, direction).
+pub type Refusal = circuit_exists(Text) | no_room(Text, List<(Int, Int, Direction)>)
+
+// Returns the maps after the order, or fails with a Refusal.
+pub fn order(take maps: List<List<Mapping>>, slots: Int, order: [Request]) -> List<List<Mapping>> {
+  for request in order {
+    if maps.any(map => map.any(mapping => mapping.circuit == request.circuit)) {
+      fail Refusal.circuit_exists(request.circuit)
+    }
+
+    build(edit maps, slots, request)
+  }
+
+  maps
+}
+
+fn build(edit maps: List<List<Mapping>>, slots: Int, request: Request) {
+  // The sort is stable, so east comes first on a tie.
+  ways = [Direction.east, :west]
+    .filter(direction => (request.direction else direction) == direction)
+    .map(direction => (direction, senders(maps.size, request.from, request.to, direction)))
+    .sorted_by(way => way.1.size)
+
+  var full = List<(Int, Int, Direction)>()
+  for (direction, nodes) in ways {
+    free = nodes.map(at => free_slots(maps, slots, at, direction))
+    if free.find_where(list => list.is_empty()) is some(i) {
+      full.push((nodes[i], next_node(maps.size, nodes[i], direction), direction))
+      continue
+    }
+
+    chosen = choose_slots(free)
+    maps[request.from].push(add(request.circuit, direction, chosen[0]))
+    for i in 1..nodes.size {
+      maps[nodes[i]].push(through(request.circuit, direction, chosen[i - 1], chosen[i]))
+    }
+
+    maps[request.to].push(drop(request.circuit, direction, chosen[nodes.size - 1]))
+    return
+  }
+
+  fail Refusal.no_room(request.circuit, full)
+}
+
+fn senders(size: Int, from: Int, to: Int, direction: Direction) -> List<Int> {
+  if from == to { return [] }
+  List.filled(1, from) + senders(size, next_node(size, from, direction), to, direction)
 }

@@ -64,6 +64,26 @@ pub fn Ring.behind(self, at: Size, direction: Direction) -> Size {
   @ahead(at, if direction is :east { :west } else { :east })
 }
 
+// The position of the node that's `spans` spans on from node `at`.
+pub fn Ring.after(self, at: Size, direction: Direction, spans: Size) -> Size {
+  require at < @nodes.size, spans < @nodes.size
+
+  match direction {
+    :east => if at + spans < @nodes.size { at + spans } else { at + spans - @nodes.size }
+    :west => if spans <= at { at - spans } else { at + @nodes.size - spans }
+  }
+}
+
+// How many spans it is from node `start` to node `end`.
+pub fn Ring.spans_between(self, start: Size, end: Size, direction: Direction) -> Size {
+  require start < @nodes.size, end < @nodes.size
+
+  spans = if direction is :east { end - start } else { start - end }
+  if spans < 0 { spans + @nodes.size } else { spans }
+}
+
+pub fn Ring.position(self, name: Str) -> Size? { @nodes.find_where(node => node.name == name) }
+
 pub fn Ring.placed(self, at: Size, mapping: Mapping) -> Placed {
   require at < @nodes.size
 

@@ -1,6 +1,7 @@
 // Short ways to write mappings and rings in tests.
 import ./layout { Slot }
 import ./ring { Circuit, Direction, Mapping, Node, Ring }
+import ./wiring
 
 pub fn add(circuit: Circuit, direction: Direction, out_slot: Slot) -> Mapping {
   Mapping { kind: :add, circuit, direction, out_slot }
@@ -51,3 +52,16 @@ pub fn lay(size: Size, runs: [Run]) -> List<List<Mapping>> {
 
   maps
 }
+
+// Lays those of the runs that leave the ring sound, with `slots` slots.
+pub fn lay_soundly(size: Size, slots: Slot, runs: [Run]) -> Ring {
+  var laid = List<Run>()
+  for run in runs {
+    wiring.check(Ring { ..ring_of(lay(size, laid + [run])), slots }) catch _ { continue }
+    laid.push(run)
+  }
+
+  Ring { ..ring_of(lay(size, laid)), slots }
+}
+
+pub fn maps_in(ring: Ring) -> List<List<Mapping>> { ring.nodes.map(node => copy node.mappings.value) }

@@ -1,0 +1,98 @@
+import ./model
+import ./samples { Few, Run, add, drop, lay_soundly, maps_in, ring_of, through }
+import ./tracing
+import ./wiring
+
+fn built(ring: Ring, paths: [Path]) -> Ring {
+  nodes = List.filled_by(ring.nodes.size, at => extended(ring, at, paths) else ring.nodes[at])
+  Ring { ..ring, nodes }
+}
+
+test "a circuit gets an add, a through at each node between and a drop, after what's there" {
+  ring = ring_of([[drop("old", :west, 1)], [], [], [drop("old", :west, 2)], []])
+  paths = plan(ring, [Entry { circuit: "x", from: "b", to: "e" }])
+  expect maps_in(built(ring, paths)) == [
+    [drop("old", :west, 1), through("x", :west, 2, 2)],
+    [add("x", :west, 2)],
+    [],
+    [drop("old", :west, 2)],
+    [drop("x", :west, 2)],
+  ]
+
+  expect extended(ring, 3, paths) is none
+}
+
+test "the first entry that can't be built is blamed, and for its name before its room" {
+  ring = Ring { ..ring_of([[], [drop("old", :east, 1)]]), slots: 1 }
+  blocked = Entry { circuit: "x", from: "a", to: "b", direction: :east }
+  existing = Entry { ..blocked, circuit: "old" }
+  expect plan(ring, [existing, blocked]) fails Unbuilt.circuit_exists("old")
+  expect plan(ring, [blocked, existing]) fails Unbuilt.no_room("x", [
+    Span { from: "a", to: "b", direction: :east },
+  ])
+}
+
+// An entry of an order. A `reused` name is one that a Run may have.
+data Drawn { reused: Few?, from: Few, skipped: Few, direction: Direction? }
+
+// Plans the order, and checks its paths or its refusal against the model's.
+fn expect_as_modelled(ring: Ring, requests: [model.Request]) {
+  names = ring.nodes.map(node => copy node.name)
+  entries = requests.map(it => {
+    Entry { circuit: it.circuit, from: names[it.from], to: names[it.to], direction: it.direction }
+  })
+
+  wanted = model.order(maps_in(ring), ring.slots, requests) catch refusal {
+    expected: Unbuilt = match refusal {
+      :circuit_exists(circuit) => :circuit_exists(circuit)
+      :no_room(circuit, full) => :no_room(circuit, full.map(((from, to, direction)) => {
+        Span { from: names[from], to: names[to], direction }
+      }))
+    }
+
+    _ = plan(ring, entries) catch unbuilt {
+      expect unbuilt == expected
+      return
+    }
+
+    panic("the model refuses it")
+  }
+
+  paths = plan(ring, entries)
+  after = built(ring, paths)
+  expect maps_in(after) == wanted
+  wiring.check(after)
+  expect paths.map(path => some(path.trace(ring)))
+    == entries.map(entry => tracing.trace(after, entry.circuit))
+}
+
+test "agrees with the model, and gives the traces that the built ring does" (
+  extra: Few,
+  more_slots: Few,
+  runs: List<Run>,
+  order: List<Drawn>,
+) {
+  size = 2 + extra
+  ring = lay_soundly(size, 1 + more_slots, runs)
+  var requests = List<model.Request>()
+  for number, drawn in order {
+    circuit = if drawn.reused is some(name) and number % 4 == 3 { "c{name}" } else { "new{number}" }
+    if requests.any(it => it.circuit == circuit) { continue }
+    from = drawn.from % size
+    to = (from + 1 + drawn.skipped % (size - 1)) % size
+    requests.push(model.Request { circuit, from, to, direction: drawn.direction })
+    expect_as_modelled(ring, requests)
+  }
+}
+
+test "agrees with the model on every pair of entries, on a ring of one slot" {
+  size = each(2..=4)
+  var requests = List<model.Request>()
+  for circuit in ["x", "y"] {
+    from = each(0..size)
+    direction = each(none, some(Direction.east), some(Direction.west))
+    requests.push(model.Request { circuit, from, to: (from + each(1..size)) % size, direction })
+  }
+
+  expect_as_modelled(lay_soundly(size, 1, []), requests)
+}
