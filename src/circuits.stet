@@ -1,15 +1,68 @@
 // The routes that order and release whole circuits.
+import error
+import json { Json }
 import server/http { Request, Response }
 import server/verbs { Verbs }
 import ./access { OnRing }
 import ./maps
+import ./ordering { Entry, Span, Unbuilt }
+import ./ring { Circuit }
 import ./state { database }
 import ./traces { Wanted }
+import ./tracing { Trace }
 import ./wiring { Fault }
 
 pub fn add_routes(edit router: http.Router<Text>) {
   // Each is saved as a push, which checks the whole ring.
-  router.with(maps.large_push, group => { group.write("DELETE /rings/:ring/circuits", release) })
+  router.with(maps.large_push, group => {
+    group.write("POST /rings/:ring/circuits", place_order)
+    group.write("DELETE /rings/:ring/circuits", release)
+  })
+}
+
+const max_entries = 1_000
+
+type Entries = List<Entry>
+  where 1 <= it.size <= max_entries and Set.of(it.map(entry => entry.circuit[..])).size == it.size,
+    "must be 1 to 1,000 circuits with different names"
+
+data Order is Json { circuits: Entries }
+data Built is Json { traces: List<Trace> }
+
+// The usual shape of an error, with the entry that's to blame.
+data Refusal is Json { error: Text, message: Text, circuit: Circuit, full: List<Span>? = none }
+
+// The slots are chosen inside the change, so two orders can't each take the same one.
+fn place_order(user: OnRing, request: Request, order: Order) -> Response {
+  for entry in order.circuits { maps.check_new_name(entry.circuit) }
+  basis = maps.export_basis(request)
+  database.write(request, user.caller, (state, tx) => {
+    traces = state.order(user.ring, order.circuits, tx.new_id(), basis) catch failure {
+      match failure {
+        Unbuilt(why) => return http.json(409, json.encode(refusal(why)))
+        Fault(_) => panic("new circuits on free slots fit the ring")
+        error.Error(other) => fail other
+      }
+    }
+
+    http.json_of(201, Built { traces })
+  })
+}
+
+fn refusal(why: Unbuilt) -> Refusal {
+  match why {
+    :circuit_exists(circuit) => Refusal {
+      error: "circuit_exists",
+      message: "a mapping already has that name",
+      circuit,
+    }
+    :no_room(circuit, full) => Refusal {
+      error: "no_room",
+      message: "each way has a span with no free slot",
+      circuit,
+      full,
+    }
+  }
 }
 
 fn release(user: OnRing, request: Request, wanted: Wanted) -> Response {

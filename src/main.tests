@@ -10,8 +10,9 @@ import server/scenarios { Reply, TestClient, anonymous, as_user, kill, power_los
 import server/two_worlds
 import ./layout { Name }
 import ./model
-import ./ring { Mapping }
+import ./ring { Direction, Mapping }
 import ./samples { Few, Run, add, drop, lay, through }
+import ./tracing { Trace }
 
 with scenarios
 
@@ -964,6 +965,7 @@ fn set_up_crew(name: Str) -> Customer {
     _ = engineer.get("/rings/{name}/{path}?circuit={name}-circuit")
   }
 
+  _ = script.post("/rings/{name}/circuits", order_of([entry("{name}-ordered", "b", "d", :east)]))
   _ = script.delete("/rings/{name}/circuits?circuit={name}-unused")
 
   password = "{name}-engineer password"
@@ -1577,5 +1579,177 @@ test "a release gets 400, 401, 403 or 404 before 412, and changes nothing if it'
 
     expect release(if_match(admin, each(tag[..], "*")), "x").status() == 204
     expect release(admin, "x").status() == 404
+  })
+}
+
+// An entry of an order, whose parts needn't be valid.
+fn entry(circuit: Str, from: Str, to: Str, direction: Direction? = none) -> Text {
+  var fields = json.object().put("circuit", circuit).put("from", from).put("to", to)
+  if direction is some(way) { fields = fields.put("direction", way.name) }
+  fields.finish()
+}
+
+fn order_of(entries: [Text]) -> Text { `{"circuits":[` + entries.join(",") + "]}" }
+
+fn order(client: TestClient, entries: [Text]) -> Reply {
+  client.post("/rings/metro/circuits", order_of(entries))
+}
+
+// The direction and slots of each circuit that an order built, as in "east 2 2, west 1".
+fn built(reply: Reply) -> Text {
+  expect reply.status() == 201
+  json.decode<List<Trace>>(reply.json_at("traces"))
+    .map(trace => "{trace.direction.name} {trace.hops.map(hop => "{hop.slot}").join(" ")}")
+    .join(", ")
+}
+
+// The ticket's ring of 3 slots, in which b drops spare from slot 1. Returns the admin.
+fn set_up_small_metro() -> TestClient {
+  admin = log_in("root")
+  expect admin.post("/rings", ring_json("metro", node_names, 3)).status() == 201
+  expect push(admin, "b", [drop("spare", :east, 1)]).status() == 204
+  admin
+}
+
+fn order_first_circuits(admin: TestClient) {
+  tag_of_d = tag_of(admin, "nodes/d")
+  bank = order(admin, [entry("bank-1", "a", "c")])
+  expect built(bank) == "east 2 2"
+  expect bank.body == `{"traces":[` + admin.get("/rings/metro/trace?circuit=bank-1").body + "]}"
+  expect stored_maps(admin)[1] == map_of([drop("spare", :east, 1), through("bank-1", :east, 2, 2)])
+  expect tag_of(admin, "nodes/d") == tag_of_d
+  expect built(order(admin, [entry("shop-out", "a", "d"), entry("shop-back", "d", "a")]))
+    == "west 1, east 1"
+
+  expect push(admin, "c", [drop("bank-1", :east, 2), drop("spare", :east, 3)]).status() == 204
+  expect built(order(admin, [entry("tv", "a", "d", :east)])) == "east 3 1 1"
+
+  tag = tag_of(admin, "export")
+  refused = order(admin, [entry("fine", "c", "d"), entry("x", "a", "c", :east)])
+  expect refused.status() == 409 and refused.text_at("error") == "no_room"
+  expect refused.text_at("circuit") == "x"
+  expect refused.json_at("full") == `[{"from":"a","to":"b","direction":"east"}]`
+  expect admin.get("/rings/metro/trace?circuit=fine").status() == 404
+  expect tag_of(admin, "export") == tag
+
+  expect built(order(admin, [entry("x", "a", "c")])) == "west 2 2"
+  expect order(admin, [entry("spare", "c", "d")]).body
+    == `{"error":"circuit_exists","message":"a mapping already has that name","circuit":"spare"}`
+  expect is_stale(order(if_match(admin, tag), [entry("spare", "c", "d")]))
+  expect order(admin, [entry("new", "a", "a")]).status() == 400
+  expect order(admin, [entry("new", "a", "z")]).status() == 404
+}
+
+// Goes on from `order_first_circuits`, until a has no free slot, and then takes bank-1's add away.
+fn fill_up_and_undo_an_add(admin: TestClient) {
+  expect built(order(admin, [entry("y", "a", "b")])) == "west 3 3 3"
+  refused = order(admin, [entry("z", "a", "b")])
+  expect refused.status() == 409 and refused.text_at("error") == "no_room"
+  expect refused.json_at("full")
+    == `[{"from":"a","to":"b","direction":"east"},{"from":"a","to":"d","direction":"west"}]`
+
+  mappings = json.decode<List<Mapping>>(admin.get("/rings/metro/nodes/a").json_at("mappings"))
+  expect push(admin, "a", mappings.filter(it => it.circuit != "bank-1")).status() == 204
+}
+
+test "circuits are ordered until spans are full, and a release makes room again" {
+  with_server(() => {
+    admin = set_up_small_metro()
+    order_first_circuits(admin)
+    (old_tag, tv) = (tag_of(admin, "export"), admin.get("/rings/metro/trace?circuit=tv").body)
+    fill_up_and_undo_an_add(admin)
+
+    expect is_stale(release(if_match(admin, old_tag), "bank-1"))
+    expect release(admin, "bank-1").status() == 204 and release(admin, "bank-1").status() == 404
+    expect release(admin, "spare").status() == 204
+    kill()
+    start([])
+    export = admin.get("/rings/metro/export")
+    expect not export.contains("bank-1") and not export.contains("spare")
+    expect admin.get("/rings/metro/trace?circuit=tv").body == tv
+
+    expect admin.post("/rings", metro.replace("metro", "rural")).status() == 201
+    (outsider, z) = (new_script(admin, "rural").0, entry("z", "a", "c", :east))
+    expect order(outsider, [z]).status() == 403 and release(outsider, "tv").status() == 403
+    expect built(order(new_script(admin, "metro").0, [z])) == "east 2 2"
+  })
+}
+
+test "a circuit only changes slots where the one that lasts longest runs out" {
+  with_server(() => {
+    admin = log_in("root")
+    expect admin.post("/rings", ring_json("metro", ["p", "q", "r", "s"], 3)).status() == 201
+    expect push_all(admin, [
+      ("r", [drop("old", :east, 1)]),
+      ("s", [drop("old", :east, 2), drop("old", :east, 3)]),
+    ]).status() == 204
+
+    expect built(order(admin, [entry("new", "p", "s", :east)])) == "east 2 2 1"
+  })
+}
+
+test "an order gets 400, 401, 403 or 404 before 412, and 412 before 409" {
+  with_server(() => {
+    admin = set_up_small_metro()
+    expect admin.post("/rings", metro.replace("metro", "rural")).status() == 201
+    (late, tag) = (if_match(admin, `W/"old"`), tag_of(admin, "export"))
+    (existing, lost) = (entry("spare", "a", "b"), entry("lost", "a", "z"))
+
+    for client in [admin, late] {
+      expect order(client, []).status() == 400
+      expect client.post("/rings/other/circuits", order_of([])).status() == 400
+      for circuit in ["", "x".repeat(101)[..], "x\n", "x\u{85}", "spare", "lost"] {
+        expect order(client, [existing, lost, entry(circuit, "c", "d")]).status() == 400
+      }
+
+      expect order(client, [entry("x", "z", "z")]).status() == 400
+      expect order(client, [entry("x", "a", "b", :east).replace("east", "north")]).status() == 400
+      expect client.post("/rings/other/circuits", order_of([existing])).status() == 404
+      for node in ["z", "A", "not a name", ""] {
+        expect order(client, [existing, entry("x", node, "a")]).status() == 404
+        expect order(client, [existing, entry("x", "a", node)]).status() == 404
+      }
+    }
+
+    expect order(if_match(anonymous(), `W/"old"`), [existing]).status() == 401
+    expect order(if_match(new_script(admin, "rural").0, `W/"old"`), [existing]).status() == 403
+
+    too_many = List.filled_by(3, i => entry("x{i}", "a", "b", :east))
+    expect is_stale(order(late, too_many)) and is_stale(order(late, too_many[..2]))
+    expect order(if_match(admin, tag), too_many).text_at("circuit") == "x2"
+    expect tag_of(admin, "export") == tag
+    expect built(order(if_match(admin, each(tag[..], "*")), too_many[..2])) == "east 2, east 3"
+  })
+}
+
+test "an order has up to 1,000 entries, even with the longest names" {
+  with_server(() => {
+    admin = log_in("root")
+    (from, to) = ("a".repeat(64), "b".repeat(64))
+    expect admin.post("/rings", ring_json("metro", [from, to], 1_001)).status() == 201
+    entries = List.filled_by(1_001, i => entry("{i}".pad_start(100, '"'), from, to, :west))
+    expect order(admin, entries).status() == 400
+    expect built(order(admin, entries[..1_000]))
+      == List.filled_by(1_000, i => "west {i + 1}").join(", ")
+  })
+}
+
+test "twenty orders at once share out ten slots, and none is given twice" {
+  set_time_limit(120s)
+  with_server(() => {
+    admin = log_in("root")
+    expect admin.post("/rings", ring_json("metro", ["a", "b"], 5)).status() == 201
+    replies = simulate(only: [], () => {
+      tasks.map_index(20, i => order(admin, [entry("x{i}", "a", "b")]))
+    })
+
+    expect replies.count(it => it.status() == 409 and it.text_at("error") == "no_room") == 10
+    accepted = replies.filter(reply => reply.status() == 201)
+    expect accepted.map(reply => built(reply)).sorted()
+      == List.filled_by(5, i => "east {i + 1}") + List.filled_by(5, i => "west {i + 1}")
+    for reply in accepted {
+      expect admin.get("/rings/metro/trace?circuit={reply.text_at("traces.0.circuit")}").body
+        == reply.json_at("traces.0")
+    }
   })
 }

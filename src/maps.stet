@@ -69,8 +69,10 @@ fn if_match(request: Request) -> Text? {
 
 // A Circuit only rules out ASCII's control characters. It can't be narrowed, since a name that's
 // already stored has to stay readable.
-fn has_wide_control(circuit: Str) -> Bool {
-  not circuit.is_ascii() and circuit.chars.any(char => char is '\u{80}'..='\u{9f}')
+pub fn check_new_name(circuit: Str) {
+  if not circuit.is_ascii() and circuit.chars.any(char => char is '\u{80}'..='\u{9f}') {
+    fail error.bad_request("a circuit's name can't have control characters")
+  }
 }
 
 // The checks run inside the change, so two pushes can't each pass against the ring as it was.
@@ -81,8 +83,8 @@ fn push(
   basis: Basis,
   accepted: Response,
 ) -> Response {
-  if nodes.any(node => node.mappings.any(mapping => has_wide_control(mapping.circuit))) {
-    fail error.bad_request("a circuit's name can't have control characters")
+  for node in nodes {
+    for mapping in node.mappings { check_new_name(mapping.circuit) }
   }
 
   database.write(request, user.caller, (state, tx) => {

@@ -64,4 +64,6 @@ pub fn lay_soundly(size: Size, slots: Slot, runs: [Run]) -> Ring {
   Ring { ..ring_of(lay(size, laid)), slots }
 }
 
-pub fn maps_in(ring: Ring) -> List<List<Mapping>> { ring.nodes.map(node => copy node.mappings.value) }
+pub fn maps_in(ring: Ring) -> List<List<Mapping>> {
+  ring.nodes.map(node => copy node.mappings.value)
+}

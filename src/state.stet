@@ -5,9 +5,11 @@ import error
 import server/saved_state { Tx }
 import server/store
 import ./layout { Layout, Name }
+import ./ordering { Entry }
 import ./ring { Mapping, Node, Ring }
 import ./soundness { has_distinct_names, is_sound }
 import ./tags
+import ./tracing { Trace }
 import ./wiring
 
 // Every push checks the whole ring while other writers wait, and this quota keeps that short.
@@ -138,6 +140,18 @@ spec fn State.still_has(self, name: Str, basis: Basis) -> Bool {
   }
 }
 
+fn State.check_basis(self, name: Str, basis: Basis) {
+  is_current = match basis {
+    :anything => true
+    :export(etag) => etag == tags.of_export(@head(name).version).etag()
+    :map(node, etag) => etag == tags.of_map(name, @node(name, node)).etag()
+  }
+
+  if not is_current {
+    fail error.new(412, "that isn't the current tag, so read it again", code: "stale")
+  }
+}
+
 // Replaces the maps of `nodes`, all or none. Fails with a wiring.Fault if they don't fit.
 pub fn State.push(edit self, name: Str, nodes: [Node], version: Str, basis: Basis) {
   claim succeeds
@@ -176,16 +190,7 @@ pub fn State.push(edit self, name: Str, nodes: [Node], version: Str, basis: Basi
     draft.maps.put((name, node.name), NodeMap { mappings: node.mappings })
   }
 
-  is_current = match basis {
-    :anything => true
-    :export(etag) => etag == tags.of_export(@head(name).version).etag()
-    :map(node, etag) => etag == tags.of_map(name, @node(name, node)).etag()
-  }
-
-  if not is_current {
-    fail error.new(412, "that isn't the current tag, so read it again", code: "stale")
-  }
-
+  @check_basis(name, basis)
   ring = draft.ring(name)
   prove @stored(name) is some(was) and ring == with_maps(was, nodes)
   if ring.nodes.sum(node => node.mappings.size) > max_mappings_per_ring {
@@ -196,6 +201,31 @@ pub fn State.push(edit self, name: Str, nodes: [Node], version: Str, basis: Basi
 
   // Scripts repeat their maps, and a new version would have everyone download the ring again.
   if ring != @ring(name) { self = draft }
+}
+
+// Builds the entries' circuits, all or none. Fails with an ordering.Unbuilt if one can't be built.
+pub fn State.order(
+  edit self,
+  name: Str,
+  entries: [Entry],
+  version: Str,
+  basis: Basis,
+) -> List<Trace> {
+  ring = @ring(name)
+  if entries.any(entry => ring.position(entry.from) is none or ring.position(entry.to) is none) {
+    fail error.not_found("the ring has no such node")
+  }
+
+  // A stale order is told so, and not that it doesn't fit a ring that its sender hasn't seen.
+  @check_basis(name, basis)
+  paths = ordering.plan(ring, entries)
+  var nodes = List<Node>()
+  for at in 0..ring.nodes.size {
+    if ordering.extended(ring, at, paths) is some(node) { nodes.push(node) }
+  }
+
+  @push(name, nodes, version, basis)
+  paths.map(path => path.trace(ring))
 }
 
 // Removes every mapping that has the circuit's name, fed or not.
