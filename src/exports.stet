@@ -1,25 +1,17 @@
-// The routes that export a whole ring. An export is written as the client reads it, so a slow link
-// holds a few buffers and the ring's shared mappings, and not a copy of the whole text.
+// The routes that export a whole ring.
 import json
-import server/compression
 import server/http { Request, Stream }
-import server/sheets
 import server/verbs { Verbs }
 import ./access { OnRing }
+import ./downloads { Form, Snapshot, rows_per_chunk }
 import ./layout { Slot }
 import ./ring { Mapping, Ring }
 import ./spreadsheet
-import ./state { database }
-import ./tags
 
 pub fn add_routes(edit router: http.Router<Text>) {
   router.stream("GET /rings/:ring/export", as_json)
   router.stream("GET /rings/:ring/export.csv", as_csv)
 }
-
-type Form = json | csv
-
-const mappings_per_chunk = 1_000
 
 fn as_json(user: OnRing, edit out: Stream, request: Request) {
   send(edit out, request, user.ring, :json)
@@ -30,33 +22,11 @@ fn as_csv(user: OnRing, edit out: Stream, request: Request) {
 }
 
 fn send(edit out: Stream, request: Request, name: Str, form: Form) {
-  // One read, so that the version and all of the maps are from the same moment.
-  (tag, ring) = database.read(request, state => (state.head(name).version, state.ring(name)))
-
-  version = tags.of_export(tag)
-  condition = request.check_preconditions(version)
-  if condition is :not_modified | :precondition_failed {
-    return out.send(tags.without_body(condition, version))
-  }
-
-  head = match form {
-    :json => http.json(200, "")
-    :csv => http.bytes(200, sheets.content_type, []).as_attachment("{name}.csv")
-  }
-
-  // An export holds no credentials, and whoever can put text in it can also read all of it, so its
-  // compressed length gives nothing away.
-  compression.send_gzipped(
-    request,
-    edit out,
-    tags.revalidated(head).header("etag", version.etag()),
-    add => {
-      match form {
-        :json => write_json(name, ring, add)
-        :csv => write_csv(ring, add)
-      }
-    },
-  )
+  Snapshot { ring, version } = downloads.begin(edit out, request, name) else return
+  downloads.send(edit out, request, version, form, name, add => match form {
+    :json => write_json(name, ring, add)
+    :csv => write_csv(ring, add)
+  })
 }
 
 // Its "nodes" can be pushed back as they are.
@@ -75,7 +45,7 @@ fn write_json<E>(name: Str, ring: Ring, add: fn([u8]) fails E) fails E {
     encoder.add_text(node.name)
     encoder.add_name("mappings")
     encoder.open_list()
-    for chunk in node.mappings.chunks(mappings_per_chunk) {
+    for chunk in node.mappings.chunks(rows_per_chunk) {
       for mapping in chunk { encoder.add_value(mapping, json.encode_to) }
       add(encoder.take_written())
     }
@@ -90,15 +60,12 @@ fn write_json<E>(name: Str, ring: Ring, add: fn([u8]) fails E) fails E {
 }
 
 fn write_csv<E>(ring: Ring, add: fn([u8]) fails E) fails E {
-  add("\u{feff}")  // Excel needs this mark to read the file as UTF-8.
-  var sheet = spreadsheet.new()
-  spreadsheet.write_row(edit sheet, [
+  columns: List<Text> = [
     "node", "kind", "circuit", "direction", "from", "in_slot", "to", "out_slot",
-  ])
-
-  add(sheet.take_text())
+  ]
+  var sheet = downloads.begin_sheet(columns, add)
   for at, node in ring.nodes {
-    for chunk in node.mappings.chunks(mappings_per_chunk) {
+    for chunk in node.mappings.chunks(rows_per_chunk) {
       for mapping in chunk {
         Mapping { kind, circuit, direction, in_slot, out_slot } = mapping
         (from, received) = span_cells(ring.nodes[ring.behind(at, direction)].name, in_slot)
