@@ -1,4 +1,5 @@
 // The rules in the spec's words, worked out slowly. It shares nothing with the code that it checks.
+import ./inventory { CircuitRow, SpanRow }
 import ./ring { Direction, Mapping }
 import ./samples { add, drop, through }
 
@@ -128,4 +129,62 @@ fn build(edit maps: List<List<Mapping>>, slots: Int, request: Request) {
 fn senders(size: Int, from: Int, to: Int, direction: Direction) -> List<Int> {
   if from == to { return [] }
   List.filled(1, from) + senders(size, next_node(size, from, direction), to, direction)
+}
+
+fn name_of(at: Int) -> Text { "abcdefgh"[at..at + 1] }
+
+pub fn circuits(maps: [List<Mapping>]) -> List<CircuitRow> {
+  everything = maps.flat_map(mappings => copy mappings)
+  Set.of(everything.map(mapping => copy mapping.circuit)).keys().sorted().map(circuit => {
+    own = everything.filter(mapping => mapping.circuit == circuit)
+    hops = path(maps, circuit)
+
+    // A mapping is on the trace if it sends or receives on one of its hops.
+    direction = own.first_where(mapping => mapping.kind is :add)?.direction
+    var unfed = 0
+    for at, mappings in maps {
+      unfed += mappings.count(
+        it => it.circuit == circuit and not hops.any(((from, to, slot)) => {
+          it.direction == direction
+            and ((at == from and it.out_slot == slot) or (at == to and it.in_slot == slot))
+        })
+      )
+    }
+
+    CircuitRow {
+      circuit,
+      direction,
+      added_at: hops.first().map(hop => name_of(hop.0)),
+      dropped_at: hops.last().map(hop => name_of(hop.1)),
+      spans: hops.size,
+      unfed,
+    }
+  })
+}
+
+pub fn spans(maps: [List<Mapping>], slots: Int) -> List<SpanRow> {
+  var rows = List<SpanRow>()
+  for direction in [Direction.east, :west] {
+    adds = maps.flat_map(map => map.filter(it => it.kind is :add and it.direction == direction))
+    hops = adds.flat_map(it => path(maps, it.circuit))
+    for from in 0..maps.size {
+      to = next_node(maps.size, from, direction)
+      free = free_slots(maps, slots, from, direction)
+      (carrying, others) = (
+        List.filled_by(slots, i => i + 1).filter(slot => hops.has((from, to, slot))),
+        List.filled_by(slots, i => i + 1).filter(slot => not hops.has((from, to, slot))),
+      )
+
+      rows.push(SpanRow {
+        from: name_of(from),
+        to: name_of(to),
+        direction,
+        carrying: carrying.size,
+        held: others.count(slot => not free.has(slot)),
+        free: free.size,
+      })
+    }
+  }
+
+  rows
 }
