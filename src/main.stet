@@ -14,6 +14,7 @@ import ./accounts
 import ./circuits
 import ./exports
 import ./keys
+import ./lists
 import ./maps
 import ./people
 import ./rings
@@ -34,6 +35,7 @@ fn add_routes(edit router: http.Router<Text>) {
     circuits.add_routes(edit group)
     traces.add_routes(edit group)
     exports.add_routes(edit group)
+    lists.add_routes(edit group)
   })
 
   router.health("/healthz", () => true)

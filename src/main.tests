@@ -409,7 +409,9 @@ test "exports and long traces are compressed for a client that asks" {
     maps.push((names[59], [drop("x", :east, 59)]))
     expect push_all(admin, maps).status() == 204
 
-    for path in ["export", "export.csv", "trace?circuit=x", "trace.csv?circuit=x"] {
+    for path in [
+      "export", "export.csv", "trace?circuit=x", "trace.csv?circuit=x", "spans", "spans.csv",
+    ] {
       plain = admin.get("/rings/metro/{path}").bytes()
       packed = admin.with_header("accept-encoding", "gzip").get("/rings/metro/{path}")
       expect packed.header("content-encoding") == "gzip" and packed.bytes().size < plain.size / 2
@@ -941,6 +943,8 @@ test "a guest or another ring's key can't tell what a ring holds, or that it exi
     for ring in ["metro", "rural"] {
       for outsider in [script, anonymous()] {
         _ = outsider.put("/rings/{ring}/nodes/c", map_of([drop("y", :east, 7)]))
+        _ = outsider.post("/rings/{ring}/circuits", order_of([entry("x", "a", "b")]))
+        _ = outsider.delete("/rings/{ring}/circuits?circuit=y")
       }
 
       worlds.also_get(["/rings/{ring}/trace?circuit=x", "/rings/{ring}/trace.csv?circuit=x"])
@@ -1083,7 +1087,7 @@ test "a spreadsheet doesn't turn the node MAR1 or the circuit jan-1 into a date"
   })
 }
 
-// Checks each cell of both CSV files, for a circuit between two nodes. `mark` is what should come
+// Checks each cell of the CSV files, for a circuit between two nodes. `mark` is what should come
 // before `node` and `circuit`, wherever they are.
 fn expect_in_sheets(node: Str, circuit: Str, mark: Str) {
   admin = log_in("root")
@@ -1104,6 +1108,12 @@ fn expect_in_sheets(node: Str, circuit: Str, mark: Str) {
   expect cells(admin, "trace.csv?circuit={circuit.percent_encode()}")
     == ["{shown_circuit}|east|1|{shown_node}|b|1"]
   expect cells(admin, "trace.csv?circuit=back") == ["back|east|1|b|{shown_node}|2"]
+
+  listed = cells(admin, "circuits.csv")
+  expect listed.has("{shown_circuit}|east|{shown_node}|b|1|0")
+    and listed.has("back|east|b|{shown_node}|1|0")
+  expect cells(admin, "spans.csv")[..2]
+    == ["{shown_node}|b|east|1|0|62", "b|{shown_node}|east|1|0|62"]
 }
 
 // The ways to write a date or a time. M is a month, D a day, H an hour, and _ is a gap.
@@ -1671,7 +1681,14 @@ test "circuits are ordered until spans are full, and a release makes room again"
     expect admin.post("/rings", metro.replace("metro", "rural")).status() == 201
     (outsider, z) = (new_script(admin, "rural").0, entry("z", "a", "c", :east))
     expect order(outsider, [z]).status() == 403 and release(outsider, "tv").status() == 403
-    expect built(order(new_script(admin, "metro").0, [z])) == "east 2 2"
+    (script, _) = new_script(admin, "metro")
+    for path in list_paths {
+      expect outsider.get("/rings/metro/{path}").status() == 403
+      expect script.get("/rings/metro/{path}").status() == 200
+      expect admin.get("/rings/other/{path}").status() == 404
+    }
+
+    expect built(order(script, [z])) == "east 2 2"
   })
 }
 
@@ -1750,6 +1767,72 @@ test "twenty orders at once share out ten slots, and none is given twice" {
     for reply in accepted {
       expect admin.get("/rings/metro/trace?circuit={reply.text_at("traces.0.circuit")}").body
         == reply.json_at("traces.0")
+    }
+  })
+}
+
+const list_paths: List<Text> = ["circuits", "circuits.csv", "spans", "spans.csv"]
+
+test "the lists show which circuits are half built, and which spans are filling up" {
+  with_server(() => {
+    admin = set_up_small_metro()
+    order_first_circuits(admin)
+    expect admin.get("/rings/metro/circuits.csv").body
+      == "\u{feff}circuit,direction,added_at,dropped_at,spans,unfed\r\n"
+        + "bank-1,east,a,c,2,0\r\n"
+        + "shop-back,east,d,a,1,0\r\n"
+        + "shop-out,west,a,d,1,0\r\n"
+        + "spare,,,,0,2\r\n"
+        + "tv,east,a,d,3,0\r\n"
+        + "x,west,a,c,2,0\r\n"
+    expect admin.get("/rings/metro/spans.csv").body
+      == "\u{feff}from,to,direction,carrying,held,free\r\n"
+        + "a,b,east,2,1,0\r\nb,c,east,2,1,0\r\nc,d,east,1,0,2\r\nd,a,east,1,0,2\r\n"
+        + "a,d,west,2,0,1\r\nb,a,west,0,0,3\r\nc,b,west,0,0,3\r\nd,c,west,1,0,2\r\n"
+
+    circuits = admin.get("/rings/metro/circuits")
+    expect circuits.int_at("circuits.size") == 6
+    expect circuits.json_at("circuits.3") == `{"circuit":"spare","spans":0,"unfed":2}`
+    expect circuits.json_at("circuits.4")
+      == `{"circuit":"tv","direction":"east","added_at":"a","dropped_at":"d","spans":3,"unfed":0}`
+
+    tag = tag_of(admin, "export")
+    expect list_paths.all(
+      path => tag_of(admin, path) == tag and revalidate(admin, path, tag) == 304
+    )
+
+    fill_up_and_undo_an_add(admin)
+    expect list_paths.all(path => revalidate(admin, path, tag) == 200)
+    expect admin.get("/rings/metro/circuits").json_at("circuits.0")
+      == `{"circuit":"bank-1","spans":0,"unfed":2}`
+    expect admin.get("/rings/metro/spans").json_at("spans.0")
+      == `{"from":"a","to":"b","direction":"east","carrying":1,"held":2,"free":0}`
+  })
+}
+
+test "an empty ring has no circuits, and a list as CSV is a download" {
+  with_server(() => {
+    admin = set_up_metro()
+    expect admin.get("/rings/metro/circuits").body == `{"circuits":[]}`
+    expect cells(admin, "circuits.csv").is_empty()
+    for list in ["circuits", "spans"] {
+      sheet = admin.get("/rings/metro/{list}.csv")
+      expect sheet.header("content-type") == "text/csv; charset=utf-8"
+      expect sheet.header("content-disposition").contains("metro-{list}.csv")
+    }
+  })
+}
+
+test "a long list of circuits comes whole, and is compressed and cached as an export is" {
+  with_server(() => {
+    admin = set_up_large_metro()
+    expect admin.get("/rings/metro/circuits").int_at("circuits.size") == 3_000
+    expect cells(admin, "circuits.csv").size == 3_000
+    for path in list_paths {
+      plain = admin.get("/rings/metro/{path}")
+      packed = admin.with_header("accept-encoding", "gzip").get("/rings/metro/{path}")
+      expect gzip.decompress(packed.bytes(), plain.bytes().size, :gzip) == plain.bytes()
+      expect packed.header("cache-control") == "private, no-cache"
     }
   })
 }
