@@ -530,6 +530,9 @@ test "pushes to different nodes at once are all kept" {
 // One ring's name begins with the other's, and their nodes have the same names.
 type RingName = metro | metro2
 
+// An entry of an order, for one of the circuits that a Run may have.
+data Route { circuit: Few, from: Few, skipped: Few, direction: Direction? }
+
 type Action =
   | lay_circuit(Run)  // Pushes just the nodes that the run is added to.
   | lay_at_one_node(Few, Run)
@@ -538,6 +541,8 @@ type Action =
   | repeat_node(Few)
   | repeat_all
   | reverse_node(Few)  // Pushes every node, with that one's mappings in the other order.
+  | order(Route, Route?)
+  | release(Few)
   | delete_and_create
   | crash
 
@@ -580,6 +585,21 @@ fn act(
       wanted[at].reverse()
       admin.patch("/rings/{ring}/nodes", maps_of(named(wanted)))
     }
+    :order(first, second) => {
+      var routes: List<Route> = [first]
+      if second is some(other) and other.circuit != first.circuit { routes.push(other) }
+      return act_order(admin, ring, edit maps, routes, has_stale_tag)
+    }
+    :release(number) => {
+      for edit mappings in wanted { mappings.retain(it => it.circuit != "c{number}") }
+      released = admin.delete("/rings/{ring}/circuits?circuit=c{number}")
+      if wanted == maps {
+        expect released.status() == 404
+        return false
+      }
+
+      released
+    }
     :delete_and_create => {
       is_empty = maps.all(mappings => mappings.is_empty())
       expect admin.delete("/rings/{ring}").status() == if is_empty { 204 } else { 409 }
@@ -606,6 +626,43 @@ fn act(
   true
 }
 
+fn act_order(
+  admin: TestClient,
+  ring: Str,
+  edit maps: List<List<Mapping>>,
+  routes: [Route],
+  has_stale_tag: Bool,
+) -> Bool {
+  requests = routes.map(route => model.Request {
+    circuit: "c{route.circuit}",
+    from: route.from,
+    to: (route.from + 1 + route.skipped % 3) % 4,
+    direction: route.direction,
+  })
+
+  entries =
+    requests.map(it => entry(it.circuit, node_names[it.from], node_names[it.to], it.direction))
+  reply = admin.post("/rings/{ring}/circuits", order_of(entries))
+  if has_stale_tag {
+    expect is_stale(reply)
+    return false
+  }
+
+  maps = model.order(maps, 3, requests) catch refusal {
+    expect reply.status() == 409
+      and (reply.text_at("error"), reply.text_at("circuit")) == match refusal {
+        :circuit_exists(circuit) => ("circuit_exists", circuit)
+        :no_room(circuit, _) => ("no_room", circuit)
+      }
+
+    return false
+  }
+
+  traces = requests.map(it => admin.get("/rings/{ring}/trace?circuit={it.circuit}").body)
+  expect reply.status() == 201 and reply.json_at("traces") == "[{traces.join(",")}]"
+  true
+}
+
 fn named(maps: [List<Mapping>]) -> List<(Str, List<Mapping>)> {
   List.filled_by(4, at => (node_names[at][..], copy maps[at]))
 }
@@ -629,7 +686,13 @@ fn expect_traces(admin: TestClient, ring: Str, maps: [List<Mapping>]) {
   }
 }
 
-test "the server agrees with the model, through pushes, deletions and power failures" (
+fn expect_lists(admin: TestClient, ring: Str, maps: [List<Mapping>]) {
+  expect admin.get("/rings/{ring}/circuits").json_at("circuits")
+    == json.encode(model.circuits(maps))
+  expect admin.get("/rings/{ring}/spans").json_at("spans") == json.encode(model.spans(maps, 3))
+}
+
+test "the server agrees with the model, through pushes, orders, releases, deletions and power failures" (
   actions: Actions,
 ) {
   set_time_limit(120s)
@@ -644,6 +707,7 @@ test "the server agrees with the model, through pushes, deletions and power fail
     for (target, action) in actions {
       has_changed = act(admin, target.name, edit maps[Int(target)], action)
       expect_traces(admin, target.name, maps[Int(target)])
+      expect_lists(admin, target.name, maps[Int(target)])
       for at, ring in RingName.all {
         export = admin.get("/rings/{ring.name}/export")
         expect export.body
@@ -1361,6 +1425,7 @@ fn Action.scope(self) -> Size {
   match self {
     :lay_at_one_node(at, _) | :clear_node(at) | :repeat_node(at) => at
     :lay_circuit(_) | :clear_all | :repeat_all | :reverse_node(_) | :delete_and_create | :crash => 4
+    :order(_, _) | :release(_) => 4
   }
 }
 
@@ -1834,5 +1899,98 @@ test "a long list of circuits comes whole, and is compressed and cached as an ex
       expect gzip.decompress(packed.bytes(), plain.bytes().size, :gzip) == plain.bytes()
       expect packed.header("cache-control") == "private, no-cache"
     }
+  })
+}
+
+test "an order, a release and a push at once each keep what the others did" {
+  with_server(() => {
+    admin = set_up_metro()
+    expect built(order(admin, [entry("kept", "a", "c"), entry("gone", "a", "c")]))
+      == "east 1 1, east 2 2"
+    replies = simulate(only: [], () => tasks.map_index(3, i => match i {
+      0 => order(admin, [entry("new", "a", "c")])
+      1 => release(admin, "gone")
+      else => push(admin, "d", [drop("spare", :east, 1)])
+    }))
+
+    expect replies.map(reply => reply.status()) == [201, 204, 204]
+
+    // The order only gets the released slot if it came second.
+    slot = replies[0].int_at("traces.0.hops.0.slot")
+    expect slot == 2 or slot == 3
+    expect stored_maps(admin) == [
+      map_of([add("kept", :east, 1), add("new", :east, slot)]),
+      map_of([through("kept", :east, 1, 1), through("new", :east, slot, slot)]),
+      map_of([drop("kept", :east, 1), drop("new", :east, slot)]),
+      map_of([drop("spare", :east, 1)]),
+    ]
+  })
+}
+
+test "of two orders at once with one name or one tag, only one is built" {
+  with_server(() => {
+    admin = set_up_metro()
+    (client, names, refusal) = each(
+      (admin, ["x", "x"], "circuit_exists"),
+      (if_match(admin, tag_of(admin, "export")), ["x", "y"], "stale"),
+    )
+
+    replies = simulate(only: [], () => tasks.map_index(2, i => {
+      order(client, [entry(names[i], node_names[i], "c")])
+    }))
+
+    expect replies.filter(it => it.status() != 201).map(it => it.text_at("error")) == [refusal]
+    expect admin.get("/rings/metro/circuits").int_at("circuits.size") == 1
+  })
+}
+
+test "whatever fails, an order or a release is kept whole or not at all, and is kept if acknowledged" {
+  with_server(() => {
+    admin = set_up_metro()
+    expect built(order(admin, [entry("x", "a", "c")])) == "east 1 1"
+    (before, is_order) = (cells(admin, "circuits.csv"), each(true, false))
+    (reply, after) = if is_order {
+      (
+        simulate(() => order(admin, [entry("y", "b", "d"), entry("z", "d", "c")])),
+        before + ["y|east|b|d|2|0", "z|west|d|c|1|0"],
+      )
+    } else {
+      (simulate(() => release(admin, "x")), List<Text>())
+    }
+
+    stored = cells(admin, "circuits.csv")
+    expect stored == after or (stored == before and reply.end is not :status(201 | 204))
+  })
+}
+
+test "a list during an order shows the ring before it or after it, with that moment's tag" {
+  with_server(() => {
+    (admin, path) = (set_up_small_metro(), "/rings/metro/{list_paths[each(0..4)]}")
+    before = admin.get(path)
+    replies = simulate(only: [], () => tasks.map_index(2, i => {
+      if i == 0 {
+        order(admin, [entry("x", "a", "c"), entry("y", "d", "c")])
+      } else {
+        admin.get(path)
+      }
+    }))
+
+    during = replies[1]
+    expect [before, admin.get(path)].any(whole => {
+      whole.body == during.body and whole.header("etag") == during.header("etag")
+    })
+  })
+}
+
+test "an order that's retried with its idempotency key gets its first reply, and isn't built again" {
+  with_server(() => {
+    admin = set_up_metro()
+    script = admin.with_header("idempotency-key", "one-order-sent-twice")
+    first = order(script, [entry("x", "a", "c")])
+    expect release(admin, "x").status() == 204
+
+    retry = order(script, [entry("x", "a", "c")])
+    expect retry.status() == 201 and retry.body == first.body
+    expect stored_maps(admin) == List.filled(4, map_of([]))
   })
 }

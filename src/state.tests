@@ -60,3 +60,12 @@ test "rings with the same names for nodes and circuits are kept apart" {
   state.push("metro2", nodes, "v2", :anything)
   expect state.ring("metro").nodes == nodes and state.ring("metro2").nodes == nodes
 }
+
+test "a stored name that a push would now refuse doesn't stop an order, and can be released" {
+  var state = with_metro()
+  state.push("metro", [node("b", [drop("x\u{85}", :east, 1)])], "v2", :anything)
+  _ = state.order("metro", [Entry { circuit: "y", from: "a", to: "b" }], "v3", :anything)
+  state.release("metro", "x\u{85}", "v4", :anything)
+  expect state.ring("metro").nodes
+    == [node("a", [add("y", :east, 2)]), node("b", [drop("y", :east, 2)])]
+}
