@@ -59,7 +59,9 @@ fn main() {
 
   // Check the settings first, since opening the data may upgrade it, and that can't be undone.
   http_config.validate(host)
-  with saved_state.Store = database.open() {
+
+  // An order or a release may rewrite every map of a full ring, which is up to about 110 MiB.
+  with saved_state.Store = database.open(saved_state.Options { max_change_bytes: 256 << 20 }) {
     members.add_admin_from_env("ADMIN_NAME", "ADMIN_PASSWORD", database, Role.admin.rank)
     cores.each(config.core_count(port), _ => {
       http.serve(

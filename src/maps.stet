@@ -6,12 +6,15 @@ import server/verbs { Verbs }
 import ./access { OnRing }
 import ./layout { Name }
 import ./ring { Mapping, Node, Placed }
-import ./state { Basis, database }
+import ./state { Basis, database, stored_size }
 import ./tags
 import ./wiring { Fault, Problem }
 
 // One push may load a whole ring.
 pub const large_push = http.Options { max_body: 128 << 20, memory: 1 << 30, cpu: 5s }
+
+// The store takes more than this, for the sake of orders and releases.
+const max_stored_by_push = 64 << 20
 
 pub fn add_routes(edit router: http.Router<Text>) {
   router.read("GET /rings/:ring/nodes/:node", show)
@@ -87,8 +90,10 @@ fn push(
     for mapping in node.mappings { check_new_name(mapping.circuit) }
   }
 
+  size = nodes.sum(stored_size)
   database.write(request, user.caller, (state, tx) => {
-    state.push(user.ring, nodes, tx.new_id(), basis) catch Fault(fault) {
+    version = tx.new_id()
+    state.push(user.ring, nodes, version, basis) catch Fault(fault) {
       Fault { problem, at, other } = fault
       return http.json(409, json.encode(Refusal {
         error: problem,
@@ -96,6 +101,11 @@ fn push(
         at,
         other,
       }))
+    }
+
+    // A push that changed nothing stores nothing.
+    if size > max_stored_by_push and state.head(user.ring).version == version {
+      fail error.new(413, "a push can store at most {max_stored_by_push} bytes", code: "too_large")
     }
 
     accepted

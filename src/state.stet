@@ -1,6 +1,7 @@
 // The stored data. Each change is synced to a log on disk before its response is sent.
 //
 // Only this module can edit the tables, so every map goes through `State.push`.
+import bytes { Bytes }
 import error
 import server/saved_state { Tx }
 import server/store
@@ -20,7 +21,10 @@ pub const max_mappings_per_ring = 1_000_000
 pub data Head { layout: Layout, version: Text }
 
 // A row for each node, so that a push writes only the nodes that it names.
-data NodeMap { mappings: Frozen<List<Mapping>> }
+data NodeMap is Bytes { mappings: Frozen<List<Mapping>> }
+
+// How many bytes a node's row takes.
+pub fn stored_size(node: Node) -> Size { bytes.encode(NodeMap { mappings: node.mappings }).size }
 
 pub type State {
   pub readonly heads: store.Table<Text, Head> = store.Table(),

@@ -66,6 +66,13 @@ try:
     call("PATCH", NODES, 204, {"nodes": too_much})
     assert export() == after
 
+    # Each of these drops is stored in 112 bytes, so 64 MiB is a little over 599,000 of them.
+    names = [f"n{at}" for at in range(10)]
+    call("POST", "/rings", 201, {"name": "edge", "nodes": names, "slots": 65_535})
+    for count, status in [(60_000, 413), (59_900, 204)]:
+        drops = [dict(kind="drop", circuit="x" * 100, direction=["east", "west"][i % 2], in_slot=i // 2 + 1) for i in range(count)]
+        call("PATCH", "/rings/edge/nodes", status, {"nodes": [{"name": name, "mappings": drops} for name in names]})
+
     server.terminate()
     assert server.wait(30) == 0
 finally:
