@@ -3,6 +3,10 @@ import bitset { BitSet }
 import json { Json }
 import ./free_slots
 import ./layout { Name, Slot }
+import ./order_rules {
+  distance, has_circuit, has_full_span, has_no_room, is_full, is_left, is_named_in, serves, takes,
+  takes_what_is_left,
+}
 import ./ring { Circuit, Direction, Mapping, Node, Ring }
 import ./tracing { Hop, Trace }
 
@@ -20,29 +24,53 @@ pub data Path { circuit: Circuit, direction: Direction, start: Size, slots: List
 
 // Gives each entry a path, on slots that neither the ring nor an earlier entry uses.
 pub fn plan(ring: Ring, entries: [Entry]) -> List<Path> {
-  existing = names_in_use(ring, entries)
-  var free = List.filled_by(ring.nodes.size, at => free_slots.on_span(ring, at, :east))
-    + List.filled_by(ring.nodes.size, at => free_slots.on_span(ring, at, :west))
-  var paths = List<Path>()
-  for entry in entries {
-    if existing.has(entry.circuit) { fail Unbuilt.circuit_exists(entry.circuit) }
-    path = find_path(ring, free, entry)
-    for done, slot in path.slots {
-      free[span_number(ring, path.start, path.direction, done)].remove(slot)
+  claim if succeeds {
+    result.size == entries.size and every i in 0..entries.size {
+      serves(ring, result[i], entries[i])
+        and takes_what_is_left(ring, result[..i], result[i])
+        and not has_circuit(ring, entries[i].circuit)
     }
-
-    paths.push(path)
   }
 
-  paths
+  existing = names_in_use(ring, entries)
+  var so_far = Plan.new(ring)
+  for done, entry in entries {
+    invariant identical(so_far.ring, ring) and so_far.paths.size == done
+    invariant every i in 0..done {
+      serves(ring, so_far.paths[i], entries[i])
+        and takes_what_is_left(ring, so_far.paths[..i], so_far.paths[i])
+        and not has_circuit(ring, entries[i].circuit)
+    }
+
+    if existing.has(entry.circuit) { fail Unbuilt.circuit_exists(entry.circuit) }
+    so_far.add(so_far.find_path(entry))
+  }
+
+  so_far.paths
 }
 
 // Those of the entries' names that a mapping of the ring has.
 fn names_in_use(ring: Ring, entries: [Entry]) -> Set<Text> {
+  claim every entry in entries {
+    result.has(entry.circuit) == has_circuit(ring, entry.circuit)
+  }
+
   var wanted = Set<Text>(), found = Set<Text>()
   for entry in entries { wanted.add(entry.circuit) }
-  for node in ring.nodes {
-    for mapping in node.mappings {
+  for at, node in ring.nodes {
+    invariant every name: Text {
+      found.has(name)
+        == (wanted.has(name) and any each in ring.nodes[..at] { is_named_in(each.mappings, name) })
+    }
+
+    spec found_before = found
+    for done, mapping in node.mappings {
+      invariant every name: Text {
+        found.has(name)
+          == (found_before.has(name)
+            or (wanted.has(name) and is_named_in(node.mappings[..done], name)))
+      }
+
       if wanted.has(mapping.circuit) { found.add(mapping.circuit) }
     }
   }
@@ -50,31 +78,76 @@ fn names_in_use(ring: Ring, entries: [Entry]) -> Set<Text> {
   found
 }
 
-// Where `free` has the span that a circuit crosses once it's `done` spans on from node `start`.
-fn span_number(ring: Ring, start: Size, direction: Direction, done: Size) -> Size {
-  at = ring.after(start, direction, done)
+// The paths of an order's entries so far, and the slots that they leave free on each span.
+type Plan { ring: Ring, paths: List<Path>, free: List<BitSet> }
+  claim @free.size == 2 * @ring.nodes.size
+  claim every at in 0..@ring.nodes.size, direction: Direction, slot: Int {
+    @free[span_number(@ring, at, direction)].has(slot)
+      == is_left(@ring, @paths, at, direction, slot)
+  }
+
+// Where a Plan's `free` has the span ahead of node `at`.
+fn span_number(ring: Ring, at: Size, direction: Direction) -> Size {
   if direction is :east { at } else { ring.nodes.size + at }
 }
 
-fn find_path(ring: Ring, free: [BitSet], entry: Entry) -> Path {
-  start = ring.position(entry.from) else panic("the order's nodes are the ring's")
-  end = ring.position(entry.to) else panic("the order's nodes are the ring's")
+fn Plan.new(ring: Ring) -> Plan {
+  claim identical(result.ring, ring) and result.paths.is_empty()
+
+  east = List.filled_by(ring.nodes.size, at => free_slots.on_span(ring, at, :east))
+  west = List.filled_by(ring.nodes.size, at => free_slots.on_span(ring, at, :west))
+  Plan { ring, paths: [], free: east + west }
+}
+
+fn Plan.add(edit self, take path: Path) {
+  require path.start < @ring.nodes.size, path.slots.size < @ring.nodes.size
+  claim identical(@ring, old @ring) and @paths == old @paths + [path]
+
+  for done, slot in path.slots {
+    invariant @free.size == 2 * @ring.nodes.size
+    invariant every at in 0..@ring.nodes.size, direction: Direction, other: Int {
+      @free[span_number(@ring, at, direction)].has(other)
+        == (is_left(@ring, @paths, at, direction, other)
+          and not (takes(@ring, path, at, direction, other)
+            and distance(@ring, path.start, at, direction) < done))
+    }
+
+    at = @ring.after(path.start, path.direction, done)
+    @free[span_number(@ring, at, path.direction)].remove(slot)
+  }
+
+  @paths.push(path)
+}
+
+fn Plan.find_path(self, entry: Entry) -> Path {
+  claim if succeeds {
+    serves(@ring, result, entry) and takes_what_is_left(@ring, @paths, result)
+  } else {
+    has_no_room(@ring, @paths, entry)
+  }
+
+  start = @ring.position(entry.from) else panic("the order's nodes are the ring's")
+  end = @ring.position(entry.to) else panic("the order's nodes are the ring's")
+  directions = directions_to_try(@ring, start, end, entry.direction)
   var full = List<Span>()
-  for direction in directions_to_try(ring, start, end, entry.direction) {
-    spans = ring.spans_between(start, end, direction)
-    way = List.filled_by(spans, done => span_number(ring, start, direction, done))
-    done = way.find_where(span => free[span].is_empty()) else return Path {
+  for tried, direction in directions {
+    invariant every i in 0..tried { has_full_span(@ring, @paths, start, end, directions[i]) }
+
+    way = List.filled_by(@ring.spans_between(start, end, direction), done => {
+      span_number(@ring, @ring.after(start, direction, done), direction)
+    })
+
+    done = way.find_where(span => @free[span].first_from(1) is none) else return Path {
       circuit: entry.circuit,
       direction,
       start,
-      slots: free_slots.choose(free, way),
+      slots: free_slots.choose(@free, way),
     }
 
-    full.push(Span {
-      from: ring.nodes[ring.after(start, direction, done)].name,
-      to: ring.nodes[ring.after(start, direction, done + 1)].name,
-      direction,
-    })
+    at = @ring.after(start, direction, done)
+    prove is_full(@ring, @paths, at, direction)
+    (from, to) = (@ring.nodes[at].name, @ring.nodes[@ring.ahead(at, direction)].name)
+    full.push(Span { from, to, direction })
   }
 
   fail Unbuilt.no_room(entry.circuit, full)

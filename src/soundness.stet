@@ -71,6 +71,26 @@ pub spec fn node_after(ring: Ring, at: Int, direction: Direction, spans: Int) ->
   }
 }
 
+// Whether nothing is sent or expected on `slot` of the span ahead of node `at`.
+pub spec fn is_free(ring: Ring, at: Int, direction: Direction, slot: Int) -> Bool {
+  0 <= at < ring.nodes.size
+    and 1 <= slot <= ring.slots
+    and not sends_on(ring.nodes[at].mappings, direction, slot)
+    and not expects_on(ring.nodes[node_after(ring, at, direction, 1)].mappings, direction, slot)
+}
+
+pub spec fn sends_on(mappings: [Mapping], direction: Direction, slot: Int) -> Bool {
+  any each in mappings {
+    each.direction == direction and each.out_slot is some(it) and it == slot
+  }
+}
+
+pub spec fn expects_on(mappings: [Mapping], direction: Direction, slot: Int) -> Bool {
+  any each in mappings {
+    each.direction == direction and each.in_slot is some(it) and it == slot
+  }
+}
+
 pub spec fn has_distinct_names(ring: Ring) -> Bool {
   every a in 0..ring.nodes.size, b in 0..a { ring.nodes[a].name != ring.nodes[b].name }
 }

@@ -67,6 +67,10 @@ spec fn State.differs_only_in(self, was: State, name: Str) -> Bool {
   every other: Text { other == name or @stored(other) == was.stored(other) }
 }
 
+spec fn State.has_layouts_of(self, was: State) -> Bool {
+  every name: Text { @heads.row(name)?.layout == was.heads.row(name)?.layout }
+}
+
 spec fn is_empty(ring: Ring) -> Bool {
   every node in ring.nodes { node.mappings.is_empty() }
 }
@@ -171,7 +175,7 @@ pub fn State.push(edit self, name: Str, nodes: [Node], version: Str, basis: Basi
       }
   }
 
-  claim @differs_only_in(old self, name)
+  claim @differs_only_in(old self, name) and @has_layouts_of(old self)
   claim if succeeds { is_sound(@ring(name)) }
   claim if (old self).is_valid() { @is_valid() }
   claim if fails { identical(self, old self) }
@@ -215,6 +219,10 @@ pub fn State.order(
   version: Str,
   basis: Basis,
 ) -> List<Trace> {
+  claim @differs_only_in(old self, name) and @has_layouts_of(old self)
+  claim if (old self).is_valid() { @is_valid() }
+  claim if succeeds { (old self).still_has(name, basis) } else { identical(self, old self) }
+
   ring = @ring(name)
   if entries.any(entry => ring.position(entry.from) is none or ring.position(entry.to) is none) {
     fail error.not_found("the ring has no such node")
@@ -234,6 +242,10 @@ pub fn State.order(
 
 // Removes every mapping that has the circuit's name, fed or not.
 pub fn State.release(edit self, name: Str, circuit: Str, version: Str, basis: Basis) {
+  claim @differs_only_in(old self, name) and @has_layouts_of(old self)
+  claim if (old self).is_valid() { @is_valid() }
+  claim if succeeds { (old self).still_has(name, basis) } else { identical(self, old self) }
+
   nodes = @ring(name).nodes.filter(node => node.has_circuit(circuit))
   if nodes.is_empty() { fail error.not_found("no mapping has that circuit's name") }
   @push(name, nodes.map(node => node.without(circuit)), version, basis)

@@ -1,0 +1,77 @@
+// The rules for an order, as terms for claims. None of this runs, and it calls none of the code
+// that it judges.
+import ./ordering { Entry, Path }
+import ./ring { Direction, Mapping, Ring }
+import ./soundness { is_free, node_after }
+
+// How many spans it is from node `start` to node `end`.
+pub spec fn distance(ring: Ring, start: Int, end: Int, direction: Direction) -> Int {
+  match direction {
+    :east => if start <= end { end - start } else { ring.nodes.size - start + end }
+    :west => if end <= start { start - end } else { start + ring.nodes.size - end }
+  }
+}
+
+// Whether `path` has `slot` on the span ahead of node `at`.
+pub spec fn takes(ring: Ring, path: Path, at: Int, direction: Direction, slot: Int) -> Bool {
+  done = distance(ring, path.start, at, direction)
+  path.direction == direction and 0 <= done < path.slots.size and path.slots[done] == slot
+}
+
+// Whether a slot is still free once the order's `earlier` entries have theirs.
+pub spec fn is_left(ring: Ring, earlier: [Path], at: Int, direction: Direction, slot: Int) -> Bool {
+  is_free(ring, at, direction, slot)
+    and every path in earlier { not takes(ring, path, at, direction, slot) }
+}
+
+pub spec fn is_full(ring: Ring, earlier: [Path], at: Int, direction: Direction) -> Bool {
+  every slot in 1..=ring.slots { not is_left(ring, earlier, at, direction, slot) }
+}
+
+pub spec fn has_full_span(
+  ring: Ring,
+  earlier: [Path],
+  start: Int,
+  end: Int,
+  direction: Direction,
+) -> Bool {
+  any done in 0..distance(ring, start, end, direction) {
+    is_full(ring, earlier, node_after(ring, start, direction, done), direction)
+  }
+}
+
+// Whether every way that `entry` may take has a full span.
+pub spec fn has_no_room(ring: Ring, earlier: [Path], entry: Entry) -> Bool {
+  any start in 0..ring.nodes.size, end in 0..ring.nodes.size {
+    ring.nodes[start].name == entry.from
+      and ring.nodes[end].name == entry.to
+      and (entry.direction == :west or has_full_span(ring, earlier, start, end, :east))
+      and (entry.direction == :east or has_full_span(ring, earlier, start, end, :west))
+  }
+}
+
+// Whether `path` is less than a lap, and joins the ends that `entry` names by a way that it may
+// take.
+pub spec fn serves(ring: Ring, path: Path, entry: Entry) -> Bool {
+  path.circuit == entry.circuit
+    and (entry.direction is none or entry.direction == path.direction)
+    and path.start < ring.nodes.size
+    and 1 <= path.slots.size < ring.nodes.size
+    and ring.nodes[path.start].name == entry.from
+    and ring.nodes[node_after(ring, path.start, path.direction, path.slots.size)].name == entry.to
+}
+
+pub spec fn takes_what_is_left(ring: Ring, earlier: [Path], path: Path) -> Bool {
+  every done in 0..path.slots.size {
+    at = node_after(ring, path.start, path.direction, done)
+    is_left(ring, earlier, at, path.direction, path.slots[done])
+  }
+}
+
+pub spec fn has_circuit(ring: Ring, circuit: Str) -> Bool {
+  any node in ring.nodes { is_named_in(node.mappings, circuit) }
+}
+
+pub spec fn is_named_in(mappings: [Mapping], circuit: Str) -> Bool {
+  any mapping in mappings { mapping.circuit == circuit }
+}
