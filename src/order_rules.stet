@@ -1,8 +1,9 @@
-// The rules for an order, as terms for claims. None of this runs, and it calls none of the code
-// that it judges.
+// The rules for an order and a release, as terms for claims. None of this runs, and it calls none
+// of the code that it judges.
 import ./ordering { Entry, Path }
 import ./ring { Direction, Mapping, Ring }
 import ./soundness { is_free, node_after }
+import ./tracing { Trace, is_trace_of }
 
 // How many spans it is from node `start` to node `end`.
 pub spec fn distance(ring: Ring, start: Int, end: Int, direction: Direction) -> Int {
@@ -74,4 +75,44 @@ pub spec fn has_circuit(ring: Ring, circuit: Str) -> Bool {
 
 pub spec fn is_named_in(mappings: [Mapping], circuit: Str) -> Bool {
   any mapping in mappings { mapping.circuit == circuit }
+}
+
+// Whether `mapping`, at node `at`, sends and receives only on slots that are free in `ring`.
+pub spec fn is_on_free_slots(ring: Ring, at: Int, mapping: Mapping) -> Bool {
+  behind = node_after(ring, at, mapping.direction, ring.nodes.size - 1)
+  (if mapping.out_slot is some(slot) { is_free(ring, at, mapping.direction, slot) })
+    and if mapping.in_slot is some(slot) { is_free(ring, behind, mapping.direction, slot) }
+}
+
+// The harm to avoid: an order that disturbs what's there. Each map has to begin as it did, and go
+// on only with mappings of the ordered circuits, on slots that were free.
+pub spec fn only_adds(was: Ring, now: Ring, entries: [Entry]) -> Bool {
+  now.nodes.size == was.nodes.size and every at in 0..was.nodes.size {
+    (kept, all) = (was.nodes[at].mappings, now.nodes[at].mappings)
+    kept.size <= all.size
+      and (every i in 0..kept.size { all[i] == kept[i] })
+      and every i in kept.size..all.size {
+        is_on_free_slots(was, at, all[i])
+          and any entry in entries { entry.circuit == all[i].circuit }
+      }
+  }
+}
+
+// Whether each entry's name was new, and now has the trace that's given for it, between its ends.
+pub spec fn are_built(was: Ring, now: Ring, entries: [Entry], traces: [Trace]) -> Bool {
+  traces.size == entries.size and every i in 0..entries.size {
+    (entry, trace) = (entries[i], traces[i])
+    not has_circuit(was, entry.circuit)
+      and is_trace_of(now, entry.circuit, trace)
+      and trace.added_at == entry.from
+      and trace.dropped_at == entry.to
+      and (entry.direction is none or entry.direction == trace.direction)
+  }
+}
+
+// Whether each map has lost the mappings of `circuit`, and has all of its others in their order.
+pub spec fn only_removes(was: Ring, now: Ring, circuit: Str) -> Bool {
+  now.nodes.size == was.nodes.size and every at in 0..was.nodes.size {
+    now.nodes[at].mappings.value == was.nodes[at].mappings.filter(each => each.circuit != circuit)
+  }
 }

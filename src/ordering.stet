@@ -4,10 +4,11 @@ import json { Json }
 import ./free_slots
 import ./layout { Name, Slot }
 import ./order_rules {
-  distance, has_circuit, has_full_span, has_no_room, is_full, is_left, is_named_in, serves, takes,
-  takes_what_is_left,
+  are_built, only_adds, distance, has_circuit, has_full_span, has_no_room, is_full, is_left,
+  is_named_in, serves, takes, takes_what_is_left,
 }
 import ./ring { Circuit, Direction, Mapping, Node, Ring }
+import ./soundness { has_shape_of }
 import ./tracing { Hop, Trace }
 
 // One circuit of an order. Its ends are any text, so that every unknown node is refused alike.
@@ -22,8 +23,21 @@ pub type Unbuilt = circuit_exists(Circuit) | no_room(Circuit, List<Span>)
 // A new circuit, which is added at node `start` and has one of `slots` on each span from there.
 pub data Path { circuit: Circuit, direction: Direction, start: Size, slots: List<Slot> }
 
+// The ring with the entries' circuits, and their traces.
+pub fn build(ring: Ring, entries: [Entry]) -> (Ring, List<Trace>) {
+  claim if succeeds {
+    has_shape_of(result.0, ring) and only_adds(ring, result.0, entries)
+  }
+
+  claim if succeeds { are_built(ring, result.0, entries, result.1) }
+
+  paths = plan(ring, entries)
+  nodes = List.filled_by(ring.nodes.size, at => extended(ring, at, paths))
+  (Ring { slots: ring.slots, nodes }, paths.map(path => path.trace(ring)))
+}
+
 // Gives each entry a path, on slots that neither the ring nor an earlier entry uses.
-pub fn plan(ring: Ring, entries: [Entry]) -> List<Path> {
+fn plan(ring: Ring, entries: [Entry]) -> List<Path> {
   claim if succeeds {
     result.size == entries.size and every i in 0..entries.size {
       serves(ring, result[i], entries[i])
@@ -162,12 +176,11 @@ fn directions_to_try(ring: Ring, start: Size, end: Size, asked: Direction?) -> L
   }
 }
 
-// Node `at` with its mappings for `paths` at the end of its map, or none if none of them reaches
-// it.
-pub fn extended(ring: Ring, at: Size, paths: [Path]) -> Node? {
-  added = paths.filter_map(path => path.mapping_at(ring, at))
-  if added.is_empty() { return none }
+// Node `at`, with its mappings for `paths` at the end of its map.
+fn extended(ring: Ring, at: Size, paths: [Path]) -> Node {
   node = ring.nodes[at]
+  added = paths.filter_map(path => path.mapping_at(ring, at))
+  if added.is_empty() { return node }
   Node { name: node.name, mappings: Frozen.of(node.mappings.value + added) }
 }
 
@@ -184,7 +197,7 @@ fn Path.mapping_at(self, ring: Ring, at: Size) -> Mapping? {
 }
 
 // What `tracing.trace` gives once the path is built, but without searching the ring's maps.
-pub fn Path.trace(self, ring: Ring) -> Trace {
+fn Path.trace(self, ring: Ring) -> Trace {
   names = List.filled_by(@slots.size + 1, done => {
     copy ring.nodes[ring.after(@start, @direction, done)].name
   })

@@ -3,31 +3,24 @@ import ./samples { Few, Run, add, drop, lay_soundly, maps_in, ring_of, through }
 import ./tracing
 import ./wiring
 
-fn built(ring: Ring, paths: [Path]) -> Ring {
-  nodes = List.filled_by(ring.nodes.size, at => extended(ring, at, paths) else ring.nodes[at])
-  Ring { ..ring, nodes }
-}
-
 test "a circuit gets an add, a through at each node between and a drop, after what's there" {
   ring = ring_of([[drop("old", :west, 1)], [], [], [drop("old", :west, 2)], []])
-  paths = plan(ring, [Entry { circuit: "x", from: "b", to: "e" }])
-  expect maps_in(built(ring, paths)) == [
+  (after, _) = build(ring, [Entry { circuit: "x", from: "b", to: "e" }])
+  expect maps_in(after) == [
     [drop("old", :west, 1), through("x", :west, 2, 2)],
     [add("x", :west, 2)],
     [],
     [drop("old", :west, 2)],
     [drop("x", :west, 2)],
   ]
-
-  expect extended(ring, 3, paths) is none
 }
 
 test "the first entry that can't be built is blamed, and for its name before its room" {
   ring = Ring { ..ring_of([[], [drop("old", :east, 1)]]), slots: 1 }
   blocked = Entry { circuit: "x", from: "a", to: "b", direction: :east }
   existing = Entry { ..blocked, circuit: "old" }
-  expect plan(ring, [existing, blocked]) fails Unbuilt.circuit_exists("old")
-  expect plan(ring, [blocked, existing]) fails Unbuilt.no_room("x", [
+  expect build(ring, [existing, blocked]) fails Unbuilt.circuit_exists("old")
+  expect build(ring, [blocked, existing]) fails Unbuilt.no_room("x", [
     Span { from: "a", to: "b", direction: :east },
   ])
 }
@@ -35,7 +28,7 @@ test "the first entry that can't be built is blamed, and for its name before its
 // An entry of an order. A `reused` name is one that a Run may have.
 data Drawn { reused: Few?, from: Few, skipped: Few, direction: Direction? }
 
-// Plans the order, and checks its paths or its refusal against the model's.
+// Builds the order, and checks its maps or its refusal against the model's.
 fn expect_as_modelled(ring: Ring, requests: [model.Request]) {
   names = ring.nodes.map(node => copy node.name)
   entries = requests.map(it => {
@@ -50,7 +43,7 @@ fn expect_as_modelled(ring: Ring, requests: [model.Request]) {
       }))
     }
 
-    _ = plan(ring, entries) catch unbuilt {
+    _ = build(ring, entries) catch unbuilt {
       expect unbuilt == expected
       return
     }
@@ -58,11 +51,10 @@ fn expect_as_modelled(ring: Ring, requests: [model.Request]) {
     panic("the model refuses it")
   }
 
-  paths = plan(ring, entries)
-  after = built(ring, paths)
+  (after, traces) = build(ring, entries)
   expect maps_in(after) == wanted
   wiring.check(after)
-  expect paths.map(path => some(path.trace(ring)))
+  expect traces.map(found => some(found))
     == entries.map(entry => tracing.trace(after, entry.circuit))
 }
 

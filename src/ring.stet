@@ -39,6 +39,7 @@ pub fn Node.has_circuit(self, circuit: Str) -> Bool {
 }
 
 pub fn Node.without(self, circuit: Str) -> Node {
+  if not @has_circuit(circuit) { return self }
   Node { name: @name, mappings: Frozen.of(@mappings.filter(mapping => mapping.circuit != circuit)) }
 }
 

@@ -91,6 +91,13 @@ pub spec fn expects_on(mappings: [Mapping], direction: Direction, slot: Int) -> 
   }
 }
 
+// Whether two rings have the same slots and nodes, whatever their maps.
+pub spec fn has_shape_of(ring: Ring, other: Ring) -> Bool {
+  ring.slots == other.slots
+    and ring.nodes.size == other.nodes.size
+    and every at in 0..ring.nodes.size { ring.nodes[at].name == other.nodes[at].name }
+}
+
 pub spec fn has_distinct_names(ring: Ring) -> Bool {
   every a in 0..ring.nodes.size, b in 0..a { ring.nodes[a].name != ring.nodes[b].name }
 }

@@ -6,9 +6,10 @@ import error
 import server/saved_state { Tx }
 import server/store
 import ./layout { Layout, Name }
+import ./order_rules { are_built, has_circuit, only_adds, only_removes }
 import ./ordering { Entry }
 import ./ring { Mapping, Node, Ring }
-import ./soundness { has_distinct_names, is_sound }
+import ./soundness { has_distinct_names, has_shape_of, is_sound }
 import ./tags
 import ./tracing { Trace }
 import ./wiring
@@ -219,6 +220,13 @@ pub fn State.order(
   version: Str,
   basis: Basis,
 ) -> List<Trace> {
+  claim if succeeds {
+    (old self).stored(name) is some(was)
+      and @stored(name) is some(now)
+      and only_adds(was, now, entries)
+      and are_built(was, now, entries, result)
+  }
+
   claim @differs_only_in(old self, name) and @has_layouts_of(old self)
   claim if (old self).is_valid() { @is_valid() }
   claim if succeeds { (old self).still_has(name, basis) } else { identical(self, old self) }
@@ -230,25 +238,53 @@ pub fn State.order(
 
   // A stale order is told so, and not that it doesn't fit a ring that its sender hasn't seen.
   @check_basis(name, basis)
-  paths = ordering.plan(ring, entries)
-  var nodes = List<Node>()
-  for at in 0..ring.nodes.size {
-    if ordering.extended(ring, at, paths) is some(node) { nodes.push(node) }
-  }
-
-  @push(name, nodes, version, basis)
-  paths.map(path => path.trace(ring))
+  (after, traces) = ordering.build(ring, entries)
+  @push_changes(name, after, version, basis)
+  traces
 }
 
 // Removes every mapping that has the circuit's name, fed or not.
 pub fn State.release(edit self, name: Str, circuit: Str, version: Str, basis: Basis) {
+  claim if succeeds {
+    (old self).stored(name) is some(was)
+      and has_circuit(was, circuit)
+      and @stored(name) is some(now)
+      and only_removes(was, now, circuit)
+  }
+
   claim @differs_only_in(old self, name) and @has_layouts_of(old self)
   claim if (old self).is_valid() { @is_valid() }
   claim if succeeds { (old self).still_has(name, basis) } else { identical(self, old self) }
 
-  nodes = @ring(name).nodes.filter(node => node.has_circuit(circuit))
-  if nodes.is_empty() { fail error.not_found("no mapping has that circuit's name") }
-  @push(name, nodes.map(node => node.without(circuit)), version, basis)
+  ring = @ring(name)
+  if not ring.nodes.any(node => node.has_circuit(circuit)) {
+    fail error.not_found("no mapping has that circuit's name")
+  }
+
+  after = Ring { ..ring, nodes: ring.nodes.map(node => node.without(circuit)) }
+  @push_changes(name, after, version, basis)
+}
+
+// Pushes the maps in which `after` differs from the stored ring, so that no other row is written.
+fn State.push_changes(edit self, name: Str, after: Ring, version: Str, basis: Basis) {
+  proved require @stored(name) is some(was) and has_shape_of(after, was) and has_distinct_names(was)
+  claim if succeeds { @stored(name) == after }
+  claim @differs_only_in(old self, name) and @has_layouts_of(old self)
+  claim if (old self).is_valid() { @is_valid() }
+  claim if succeeds { (old self).still_has(name, basis) } else { identical(self, old self) }
+
+  changed = after.nodes.filter(node => node != @node(name, node.name))
+  prove every at in 0..after.nodes.size {
+    latest(@stored_node(name, after.nodes[at].name), changed) == after.nodes[at]
+  } by {
+    prove every each in changed {
+      if each.name == after.nodes[at].name { each == after.nodes[at] }
+    }
+
+    cases after.nodes[at] == @stored_node(name, after.nodes[at].name)
+  }
+
+  @push(name, changed, version, basis)
 }
 
 pub State is saved_state.Stored {
