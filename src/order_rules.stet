@@ -1,8 +1,8 @@
 // The rules for an order and a release, as terms for claims. None of this runs, and it calls none
 // of the code that it judges.
-import ./ordering { Entry, Path }
+import ./ordering { Entry, Path, Unbuilt }
 import ./ring { Direction, Mapping, Ring }
-import ./soundness { is_free, node_after }
+import ./soundness { arrives, has_shape_of, is_free, is_sound, node_after }
 import ./tracing { Trace, is_trace_of }
 
 // How many spans it is from node `start` to node `end`.
@@ -77,6 +77,33 @@ pub spec fn is_named_in(mappings: [Mapping], circuit: Str) -> Bool {
   any mapping in mappings { mapping.circuit == circuit }
 }
 
+// Whether `paths` are for the first of the entries, with new names and on slots that were left.
+pub spec fn is_plan_for(ring: Ring, paths: [Path], entries: [Entry]) -> Bool {
+  paths.size <= entries.size and every i in 0..paths.size {
+    serves(ring, paths[i], entries[i])
+      and takes_what_is_left(ring, paths[..i], paths[i])
+      and not has_circuit(ring, entries[i].circuit)
+  }
+}
+
+// Whether the entries before one could be built, and `why` is true of that one.
+pub spec fn is_fair(ring: Ring, entries: [Entry], why: Unbuilt) -> Bool {
+  any earlier: List<Path> {
+    earlier.size < entries.size
+      and is_plan_for(ring, earlier, entries)
+      and is_true_of(ring, earlier, entries[earlier.size], why)
+  }
+}
+
+pub spec fn is_true_of(ring: Ring, earlier: [Path], entry: Entry, why: Unbuilt) -> Bool {
+  match why {
+    :circuit_exists(circuit) => circuit == entry.circuit and has_circuit(ring, circuit)
+    :no_room(circuit, _) => circuit == entry.circuit
+      and not has_circuit(ring, circuit)
+      and has_no_room(ring, earlier, entry)
+  }
+}
+
 // Whether `mapping`, at node `at`, sends and receives only on slots that are free in `ring`.
 pub spec fn is_on_free_slots(ring: Ring, at: Int, mapping: Mapping) -> Bool {
   behind = node_after(ring, at, mapping.direction, ring.nodes.size - 1)
@@ -114,5 +141,43 @@ pub spec fn are_built(was: Ring, now: Ring, entries: [Entry], traces: [Trace]) -
 pub spec fn only_removes(was: Ring, now: Ring, circuit: Str) -> Bool {
   now.nodes.size == was.nodes.size and every at in 0..was.nodes.size {
     now.nodes[at].mappings.value == was.nodes[at].mappings.filter(each => each.circuit != circuit)
+  }
+}
+
+// So a release is never refused for what it would leave.
+pub proof fn a_release_keeps_a_ring_sound(was: Ring, now: Ring, circuit: Str) {
+  require is_sound(was), has_shape_of(now, was), only_removes(was, now, circuit)
+  claim is_sound(now)
+
+  prove every at in 0..now.nodes.size, mapping in now.nodes[at].mappings {
+    arrives(now, at, mapping, now.nodes.size - 1)
+  } by {
+    others_still_arrive(was, now, circuit, at, mapping, now.nodes.size - 1)
+  }
+}
+
+proof fn others_still_arrive(
+  was: Ring,
+  now: Ring,
+  circuit: Str,
+  at: Int,
+  mapping: Mapping,
+  spans: Int,
+) {
+  require only_removes(was, now, circuit),
+    mapping.circuit != circuit,
+    arrives(was, at, mapping, spans)
+  claim arrives(now, at, mapping, spans)
+  decreases spans
+
+  if mapping.kind is not :drop {
+    next = node_after(was, at, mapping.direction, 1)
+    prove every other in was.nodes[next].mappings {
+      if other.circuit != circuit and arrives(was, next, other, spans - 1) {
+        arrives(now, next, other, spans - 1)
+      }
+    } by {
+      others_still_arrive(was, now, circuit, next, other, spans - 1)
+    }
   }
 }

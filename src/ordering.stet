@@ -4,8 +4,8 @@ import json { Json }
 import ./free_slots
 import ./layout { Name, Slot }
 import ./order_rules {
-  are_built, only_adds, distance, has_circuit, has_full_span, has_no_room, is_full, is_left,
-  is_named_in, serves, takes, takes_what_is_left,
+  are_built, is_fair, is_plan_for, only_adds, distance, has_circuit, has_full_span, has_no_room,
+  is_full, is_left, is_named_in, serves, takes, takes_what_is_left,
 }
 import ./ring { Circuit, Direction, Mapping, Node, Ring }
 import ./soundness { has_shape_of }
@@ -30,6 +30,7 @@ pub fn build(ring: Ring, entries: [Entry]) -> (Ring, List<Trace>) {
   }
 
   claim if succeeds { are_built(ring, result.0, entries, result.1) }
+  claim if fails Unbuilt(why) { is_fair(ring, entries, why) }
 
   paths = plan(ring, entries)
   nodes = List.filled_by(ring.nodes.size, at => extended(ring, at, paths))
@@ -39,22 +40,16 @@ pub fn build(ring: Ring, entries: [Entry]) -> (Ring, List<Trace>) {
 // Gives each entry a path, on slots that neither the ring nor an earlier entry uses.
 fn plan(ring: Ring, entries: [Entry]) -> List<Path> {
   claim if succeeds {
-    result.size == entries.size and every i in 0..entries.size {
-      serves(ring, result[i], entries[i])
-        and takes_what_is_left(ring, result[..i], result[i])
-        and not has_circuit(ring, entries[i].circuit)
-    }
+    result.size == entries.size and is_plan_for(ring, result, entries)
   }
+
+  claim if fails Unbuilt(why) { is_fair(ring, entries, why) }
 
   existing = names_in_use(ring, entries)
   var so_far = Plan.new(ring)
   for done, entry in entries {
     invariant identical(so_far.ring, ring) and so_far.paths.size == done
-    invariant every i in 0..done {
-      serves(ring, so_far.paths[i], entries[i])
-        and takes_what_is_left(ring, so_far.paths[..i], so_far.paths[i])
-        and not has_circuit(ring, entries[i].circuit)
-    }
+    invariant is_plan_for(ring, so_far.paths, entries)
 
     if existing.has(entry.circuit) { fail Unbuilt.circuit_exists(entry.circuit) }
     so_far.add(so_far.find_path(entry))
@@ -136,8 +131,10 @@ fn Plan.add(edit self, take path: Path) {
 fn Plan.find_path(self, entry: Entry) -> Path {
   claim if succeeds {
     serves(@ring, result, entry) and takes_what_is_left(@ring, @paths, result)
-  } else {
-    has_no_room(@ring, @paths, entry)
+  }
+
+  claim if fails Unbuilt(why) {
+    why is :no_room(circuit, _) and circuit == entry.circuit and has_no_room(@ring, @paths, entry)
   }
 
   start = @ring.position(entry.from) else panic("the order's nodes are the ring's")

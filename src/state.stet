@@ -6,8 +6,8 @@ import error
 import server/saved_state { Tx }
 import server/store
 import ./layout { Layout, Name }
-import ./order_rules { are_built, has_circuit, only_adds, only_removes }
-import ./ordering { Entry }
+import ./order_rules { are_built, has_circuit, is_fair, only_adds, only_removes }
+import ./ordering { Entry, Unbuilt }
 import ./ring { Mapping, Node, Ring }
 import ./soundness { has_distinct_names, has_shape_of, is_sound }
 import ./tags
@@ -178,6 +178,10 @@ pub fn State.push(edit self, name: Str, nodes: [Node], version: Str, basis: Basi
 
   claim @differs_only_in(old self, name) and @has_layouts_of(old self)
   claim if succeeds { is_sound(@ring(name)) }
+  claim if (old self).stored(name) is some(was) and is_sound(with_maps(was, nodes)) {
+    never (fails wiring.Fault)
+  }
+
   claim if (old self).is_valid() { @is_valid() }
   claim if fails { identical(self, old self) }
 
@@ -227,6 +231,10 @@ pub fn State.order(
       and are_built(was, now, entries, result)
   }
 
+  claim if fails Unbuilt(why) {
+    (old self).stored(name) is some(was) and is_fair(was, entries, why)
+  }
+
   claim @differs_only_in(old self, name) and @has_layouts_of(old self)
   claim if (old self).is_valid() { @is_valid() }
   claim if succeeds { (old self).still_has(name, basis) } else { identical(self, old self) }
@@ -252,6 +260,8 @@ pub fn State.release(edit self, name: Str, circuit: Str, version: Str, basis: Ba
       and only_removes(was, now, circuit)
   }
 
+  claim if (old self).is_valid() { never (fails wiring.Fault) }
+
   claim @differs_only_in(old self, name) and @has_layouts_of(old self)
   claim if (old self).is_valid() { @is_valid() }
   claim if succeeds { (old self).still_has(name, basis) } else { identical(self, old self) }
@@ -262,6 +272,10 @@ pub fn State.release(edit self, name: Str, circuit: Str, version: Str, basis: Ba
   }
 
   after = Ring { ..ring, nodes: ring.nodes.map(node => node.without(circuit)) }
+  prove if @is_valid() { is_sound(after) } by {
+    order_rules.a_release_keeps_a_ring_sound(ring, after, circuit)
+  }
+
   @push_changes(name, after, version, basis)
 }
 
@@ -269,6 +283,7 @@ pub fn State.release(edit self, name: Str, circuit: Str, version: Str, basis: Ba
 fn State.push_changes(edit self, name: Str, after: Ring, version: Str, basis: Basis) {
   proved require @stored(name) is some(was) and has_shape_of(after, was) and has_distinct_names(was)
   claim if succeeds { @stored(name) == after }
+  claim if is_sound(after) { never (fails wiring.Fault) }
   claim @differs_only_in(old self, name) and @has_layouts_of(old self)
   claim if (old self).is_valid() { @is_valid() }
   claim if succeeds { (old self).still_has(name, basis) } else { identical(self, old self) }
