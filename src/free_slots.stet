@@ -39,8 +39,6 @@ pub fn choose(free: [BitSet], way: [Size]) -> List<Slot> {
 
   var slots = List<Slot>()
   while slots.size < way.size {
-    invariant slots.size <= way.size and every i in 0..slots.size { free[way[i]].has(slots[i]) }
-
     (slot, spans) = longest_run(free, way[slots.size..])
     slots.grow_by(spans, slot)
   }
@@ -64,7 +62,6 @@ fn longest_run(free: [BitSet], way: [Size]) -> (Slot, Size) {
 
   var lasting = copy free[way[0]], spans = 1
   while spans < way.size and lasting.has_any(free[way[spans]]) {
-    invariant 1 <= spans <= way.size
     invariant every slot: Int { lasting.has(slot) == lasts(free, way, slot, spans) }
 
     lasting.retain_all(free[way[spans]])

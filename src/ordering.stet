@@ -113,7 +113,6 @@ fn Plan.add(edit self, take path: Path) {
   claim identical(@ring, old @ring) and @paths == old @paths + [path]
 
   for done, slot in path.slots {
-    invariant @free.size == 2 * @ring.nodes.size
     invariant every at in 0..@ring.nodes.size, direction: Direction, other: Int {
       @free[span_number(@ring, at, direction)].has(other)
         == (is_left(@ring, @paths, at, direction, other)

@@ -292,10 +292,6 @@ fn State.push_changes(edit self, name: Str, after: Ring, version: Str, basis: Ba
   prove every at in 0..after.nodes.size {
     latest(@stored_node(name, after.nodes[at].name), changed) == after.nodes[at]
   } by {
-    prove every each in changed {
-      if each.name == after.nodes[at].name { each == after.nodes[at] }
-    }
-
     cases after.nodes[at] == @stored_node(name, after.nodes[at].name)
   }
 
