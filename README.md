@@ -1,8 +1,8 @@
 # Cross-connect map service
 
 An HTTP service that stores the add, drop and through mappings of transmission rings. It refuses a
-map that would misconnect a slot, traces any circuit hop by hop, and exports whole rings as JSON or
-CSV.
+map that would misconnect a slot, orders and releases whole circuits, traces any circuit hop by hop,
+and exports and lists whole rings as JSON or CSV.
 
 ## Running it
 
@@ -47,6 +47,18 @@ If someone else changed that map meanwhile, you get 412 `stale` and nothing chan
 make your edit again. Otherwise the reply has the node's new tag. A `PATCH` takes the tag of the
 ring's export in the same way. With no `If-Match`, or with `*`, the later push wins.
 
+Or name a circuit's two ends, and have the service find its way and its slots. Then see how full the
+spans are, and release it:
+
+    curl $URL/rings/metro/circuits --oauth2-bearer $KEY \
+      --json '{"circuits": [{"circuit": "tv", "from": "a", "to": "c"}]}'
+    curl $URL/rings/metro/spans.csv --oauth2-bearer $KEY
+    curl -X DELETE "$URL/rings/metro/circuits?circuit=tv" --oauth2-bearer $KEY
+
+**Ordered mappings are ordinary ones.** A script that pushes an old map without `If-Match` can undo
+an order's add, and gets 204, though the circuit is then down. So have every script send `If-Match`.
+Such a circuit is listed with `spans` 0 and some `unfed`. Release it, and order it again.
+
 ## Routes
 
 | Route | What it does | Who may |
@@ -54,6 +66,10 @@ ring's export in the same way. With no `If-Match`, or with `*`, the later push w
 | `PUT /rings/:ring/nodes/:node` | Replaces a node's map with `{mappings}` | engineer, key |
 | `PATCH /rings/:ring/nodes` | Replaces several at once: `{nodes: [{name, mappings}]}`, as in an export | engineer, key |
 | `GET /rings/:ring/nodes/:node` | Shows a node's map, with its `ETag` | engineer, key |
+| `POST /rings/:ring/circuits` | Builds `{circuits: [{circuit, from, to, direction}]}`, all or none | engineer, key |
+| `DELETE /rings/:ring/circuits?circuit=…` | Removes every mapping with that name | engineer, key |
+| `GET /rings/:ring/circuits`, `circuits.csv` | Lists `{circuit, direction, added_at, dropped_at, spans, unfed}` | engineer, key |
+| `GET /rings/:ring/spans`, `spans.csv` | Lists `{from, to, direction, carrying, held, free}` | engineer, key |
 | `GET /rings/:ring/trace?circuit=…`, `trace.csv?circuit=…` | Traces a circuit | engineer, key |
 | `GET /rings/:ring/export`, `export.csv` | Exports the ring | engineer, key |
 | `GET /rings` | Lists rings, 100 at a time. Pass `next` back as `?from=` | engineer |
@@ -64,14 +80,25 @@ ring's export in the same way. With no `If-Match`, or with `*`, the later push w
 | `POST /login`, `GET /healthz` | Gives a token for `{name, password}`, or says that it's up | anyone |
 
 A planner may do all that an engineer may, and an admin all that a planner may. A key works only on
-its own ring. `admin_password` is the caller's own. Exports, long maps and long traces are gzipped
-for a client that accepts it. Send the `ETag` of an export or a map back as `If-None-Match`, and you
-get 304 until its mappings change. A push that repeats what's there changes no tag.
+its own ring. `admin_password` is the caller's own. Exports, a ring's lists, long maps and long
+traces are gzipped for a client that accepts it. Send the `ETag` of an export or a map back as
+`If-None-Match`, and you get 304 until its mappings change. The lists of circuits and spans have the
+export's tag. A push that repeats what's there changes no tag.
 
 A push gets 204, 412 if it's stale, or 409 with the first fault that was found. Its `error` is then
 `not_expected`, `misconnected`, `sent_twice`, `received_twice`, `added_twice`, `loops` or
 `no_such_slot`. `at` has the node and the mapping, and `other` has the one that it clashes with, if
 there is one.
+
+An order has 1 to 1,000 entries, and gets 201 with their `traces`. An entry with no `direction` goes
+the shorter way, east on a tie, or the other way if that has a full span. It takes the slot that
+stays free for longest, and changes slots only where that runs out. If an entry can't be built, the
+order gets 409 `circuit_exists` or `no_room`, with its name in `circuit`. For `no_room`, `full` has
+the first full span of each way that was tried. Orders and releases take `If-Match` as a `PATCH` does.
+
+In the list of circuits, `spans` counts the hops of a circuit's trace, and `unfed` its mappings that
+aren't on it. One with no add has no direction or ends. In the list of spans, `carrying` counts the
+slots that are on a trace, `free` those on which nothing is sent or expected, and `held` the rest.
 
 ## Limits
 
@@ -86,7 +113,7 @@ A ring is *sound* if every slot that's used is one of the ring's, no two mapping
 the same slot of a span in one direction, no circuit is added twice, and whatever a node sends is
 expected as that same circuit by each node on its way, and is dropped before it comes back round.
 src/soundness.stet says that exactly. A sound ring may still have mappings that nothing feeds, such
-as a second drop for a circuit, or a circuit whose add is gone. Nothing warns of those.
+as a second drop for a circuit, or a circuit whose add is gone. The lists count those.
 
 Proved of the stored rings (src/state.stet, src/wiring.stet):
 - The check accepts every sound ring, and no other.
@@ -104,30 +131,46 @@ Proved of their traces (src/traces.stet, src/tracing.stet):
   visiting a node twice. The mappings allow no other trace of that circuit.
 - Two circuits' traces never use the same slot of a span in one direction.
 
+Proved of orders and releases (src/state.stet, src/ordering.stet, src/order_rules.stet):
+- An order keeps every mapping that was there, in its place. It only adds mappings of its own
+  circuits, whose names were new, and only on slots that were free.
+- An accepted order has built every entry between its two ends, in any direction that it asked for,
+  and the traces that it gives are those of the stored ring.
+- An order gets `circuit_exists` only if a mapping has that name, and `no_room` only if every way that
+  the entry may take has a full span, once the entries before it have been given slots.
+- A release removes the mappings with that name, and leaves all others in their order. What's left is
+  sound, so a release is never refused for that.
+- Each is accepted only if any tag that it asks for is the current one. A refused one changes nothing,
+  and neither changes another ring.
+
 Proved of access (src/access.stet, src/people.stet):
-- The check in front of pushes, maps, traces and exports lets in only a member, or a key for that
-  very ring.
+- The check in front of pushes, orders, releases, maps, traces, exports and lists lets in only a
+  member, or a key for that very ring.
 - `POST /people` adds nobody until the library has confirmed the caller's own password. The compiler
   checks that no other route adds an account or signs anyone up.
 
 Where the proofs stop:
 - They take Stet's libraries on trust, including the store's tables and who is signed in.
-- They begin with a push that has been read, and end at a ring or a trace as a value. A push that
-  fits can still be refused for its size, for a name, or because the server is out of time or room.
+- They begin with a request that has been read, and end at a ring or a trace as a value. One that fits
+  can still be refused for its size, for a name, or because the server is out of time or room.
 - They compare tags, and don't say how one is made. A node's is 128 bits of its map's SHA-256, and an
   export's is an id that's new with each change.
 - Soundness is proved from an empty server on. Stored rings aren't checked again at startup.
 
 Checked as a request is read: the limits on names, nodes and slots, that a ring's nodes have different
 names, and that an add only sends, a drop only receives and a through does both. Checked on every
-change: that an export's ETag changes when a map of its ring does, and only then.
+change: that an export's ETag changes when a map of its ring does, and only then. The ring that an
+order would leave is checked as a push's is.
 
 Only tested:
 - That the routes pass on what was sent, and answer with the right status. The whole server is
-  compared with a slow model, through pushes, deletions and power failures.
+  compared with a slow model, through pushes, orders, releases, deletions and power failures.
+- That an order that has room is accepted, and so is the release of a circuit that exists. Which way
+  and which slots an order takes, and which spans `full` names, are compared with the model.
+- That the lists agree with the export and the traces, and show one moment.
 - That a node's tag changes just when its mappings do, and that no tag comes with two different maps.
   So it's tested, with races too, that a push with `If-Match` only replaces what its sender read.
-- The order of a push's refusals, and the limit on guesses at an admin's password.
+- The order of refusals, and the limit on guesses at an admin's password.
 - That data from before nodes had tags still opens, in the built server.
 - That a refusal blames mappings that really have its problem.
 - The JSON, CSV and gzip that are sent, and that an export shows one moment. The marks that keep a
@@ -135,10 +178,14 @@ Only tested:
 - That downloads arrive whole over links as slow as 2,400 bit/s.
 - Who may call each route, when a key ends, and that a guest or another ring's key can't tell from
   any reply what a ring holds, or that it exists. Timing isn't tested.
-- That pushes stay whole through races, crashes and disk faults, and an accepted one is kept.
+- That pushes, orders and releases stay whole through races, crashes and disk faults, and an accepted
+  one is kept.
 - That a push that's too large gets 413 and changes nothing, in the built server.
 - Rings of a million mappings, in the built server. Each push checks its whole ring while other
   writes wait, which took about 0.25 s at 400,000 mappings and 0.5 to 1 s at a million. A push that
   has waited 30 s for its turn gets 503, and has to be sent again. An export of a million took about
   1 s. Making the tag of the largest map took 0.1 s, or 0.3 s if its names were all quotation marks.
   A read or a `PUT` does that once, and a `PUT` with a tag does it twice.
+- Orders and lists on a million mappings with the longest names. An order of 1,000 through 256 nodes
+  took about 0.8 s and a release 0.6 s, while other writes waited. A list of spans took up to 0.3 s,
+  and one of a million circuits 1.5 s, or 2 s as CSV.
