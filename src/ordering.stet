@@ -4,8 +4,8 @@ import json { Json }
 import ./free_slots
 import ./layout { Name, Slot }
 import ./order_rules {
-  are_built, is_fair, is_plan_for, only_adds, distance, has_circuit, has_full_span, has_no_room,
-  is_full, is_left, is_named_in, serves, takes, takes_what_is_left,
+  are_built, distance, has_circuit, has_full_span, has_no_room, is_fair, is_full, is_left,
+  is_named_in, is_plan_for, only_adds, serves, takes, takes_what_is_left,
 }
 import ./ring { Circuit, Direction, Mapping, Node, Ring }
 import ./soundness { has_shape_of }
