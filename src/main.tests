@@ -1994,3 +1994,15 @@ test "an order that's retried with its idempotency key gets its first reply, and
     expect stored_maps(admin) == List.filled(4, map_of([]))
   })
 }
+
+test "of two orders at once for a span's last slot, only one is built" {
+  with_server(() => {
+    admin = log_in("root")
+    expect admin.post("/rings", ring_json("metro", node_names, 1)).status() == 201
+    entries = [entry("x", "a", "c", :east), entry("y", "b", "d", :east)]
+    replies = simulate(only: [], () => tasks.map_index(2, i => order(admin, [entries[i]])))
+    expect replies.filter(it => it.status() != 201).map(it => it.json_at("full"))
+      == [`[{"from":"b","to":"c","direction":"east"}]`]
+    expect admin.get("/rings/metro/circuits").int_at("circuits.size") == 1
+  })
+}
