@@ -212,6 +212,11 @@ pub fn State.push(edit self, name: Str, nodes: [Node], version: Str, basis: Basi
 
   wiring.check(ring)
 
+  // Without this step, the first claim takes a long search.
+  prove every pushed in nodes {
+    @stored(name) is some(was) and any node in was.nodes { node.name == pushed.name }
+  }
+
   // Scripts repeat their maps, and a new version would have everyone download the ring again.
   if ring != @ring(name) { self = draft }
 }
