@@ -1,7 +1,10 @@
 # Notes
 
 ## Open questions
-None.
+- What should an entry get if its `slot` is in use? The ticket doesn't say. It can't have that slot
+  (rule 10) or another (rule 13), and `no_room` would be untrue while a way has room (rule 11). So
+  with no `direction` it tries the other way, and failing that gets a new refusal, 409 `slot_taken`.
+  Is that name right, and may such a circuit go the long way round unasked?
 
 ## Rules that must always hold
 1. Whatever a node sends lands on a slot where the next node expects that same circuit.
@@ -20,6 +23,8 @@ None.
 11. An order is built whole or not at all, and gets `no_room` only when every way that an entry may
     take has a full span.
 12. Each list of circuits or spans agrees with the export and the traces of one moment.
+13. A circuit that's ordered with a `slot` is never built on any other slot.
+14. An order in which no entry has a `slot` gets the same answer as before entries could have one.
 
 ## Other rules
 - A node may *expect* a slot that nobody sends, but may never *send* on one that its neighbour doesn't
@@ -49,17 +54,22 @@ None.
 - A slot is free on a span in one direction if nothing is sent or expected on it there.
 - An order builds its 1 to 1,000 entries in the order given, each at the end of its nodes' maps. With
   no `direction`, it tries the way with fewer spans, east on a tie, and then the other way.
-- From its add on, a circuit takes the slot that stays free for the most spans of its way, the lowest
-  on a tie, and chooses again where that runs out.
+- With no `slot`, or a null one, a circuit takes the slot that stays free for the most spans of its
+  way from its add on, the lowest on a tie, and chooses again where that runs out.
+- With a `slot`, it takes the first way that it tries on which that slot is free on every span. No
+  slot is kept back for a later entry, so an earlier one with no `slot` may take it.
 - An order gets 400, 401, 403 or 404 before 412, and 412 before 409. Then the first entry that can't
-  be built gets `circuit_exists` or else `no_room`, and `ring_full` comes last.
+  be built gets the first that's true of `circuit_exists`, `no_such_slot`, `no_room` and
+  `slot_taken`, and `ring_full` comes last.
 - In an order, any `from` or `to` that isn't one of the ring's nodes gets 404, even if no node could
-  have that name. A span that `no_room` calls full may have been filled by the order's earlier entries.
+  have that name.
+- A span that `no_room` or `slot_taken` names may have been used by the order's earlier entries.
 - An order that's retried with its `Idempotency-Key` isn't built again. It gets the first reply, or
   409 `already_done` if that was over 1 MiB.
 - A release removes every mapping with the circuit's name, fed or not. If there's none it gets 404,
   even with a stale `If-Match`.
-- Ordered mappings are ordinary ones, so a push may change or remove them.
+- Ordered mappings are ordinary ones, so a push may change or remove them, even if they were ordered
+  with a `slot`.
 - A ring's nodes and slots can't be changed. To do that, export it, and push the maps to a new ring.
 - A ring has 2 to 256 nodes, up to 65,535 slots and up to 1,000,000 mappings (409 `ring_full`). A
   push may be 128 MiB, and may store 64 MiB (413). An order or a release may rewrite the whole ring.
