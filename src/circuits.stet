@@ -10,7 +10,7 @@ import ./ring { Circuit }
 import ./state { database }
 import ./traces { Wanted }
 import ./tracing { Trace }
-import ./wiring { Fault }
+import ./wiring { Fault, Problem }
 
 pub fn add_routes(edit router: http.Router<Text>) {
   // Each is saved as a push, which checks the whole ring.
@@ -30,7 +30,13 @@ data Order is Json { circuits: Entries }
 data Built is Json { traces: List<Trace> }
 
 // The usual shape of an error, with the entry that's to blame.
-data Refusal is Json { error: Text, message: Text, circuit: Circuit, full: List<Span>? = none }
+data Refusal is Json {
+  error: Text,
+  message: Text,
+  circuit: Circuit,
+  full: List<Span>? = none,
+  taken: List<Span>? = none,
+}
 
 // The slots are chosen inside the change, so two orders can't each take the same one.
 fn place_order(user: OnRing, request: Request, order: Order) -> Response {
@@ -56,11 +62,22 @@ fn refusal(why: Unbuilt) -> Refusal {
       message: "a mapping already has that name",
       circuit,
     }
+    :no_such_slot(circuit) => Refusal {
+      error: "no_such_slot",
+      message: Problem.no_such_slot.message,
+      circuit,
+    }
     :no_room(circuit, full) => Refusal {
       error: "no_room",
       message: "each way has a span with no free slot",
       circuit,
       full,
+    }
+    :slot_taken(circuit, taken) => Refusal {
+      error: "slot_taken",
+      message: "each way has a span on which that slot isn't free",
+      circuit,
+      taken,
     }
   }
 }

@@ -1658,9 +1658,16 @@ test "a release gets 400, 401, 403 or 404 before 412, and changes nothing if it'
 }
 
 // An entry of an order, whose parts needn't be valid.
-fn entry(circuit: Str, from: Str, to: Str, direction: Direction? = none) -> Text {
+fn entry(
+  circuit: Str,
+  from: Str,
+  to: Str,
+  direction: Direction? = none,
+  slot: Int? = none,
+) -> Text {
   var fields = json.object().put("circuit", circuit).put("from", from).put("to", to)
   if direction is some(way) { fields = fields.put("direction", way.name) }
+  if slot is some(number) { fields = fields.put("slot", number) }
   fields.finish()
 }
 
@@ -2004,5 +2011,110 @@ test "of two orders at once for a span's last slot, only one is built" {
     expect replies.filter(it => it.status() != 201).map(it => it.json_at("full"))
       == [`[{"from":"b","to":"c","direction":"east"}]`]
     expect admin.get("/rings/metro/circuits").int_at("circuits.size") == 1
+  })
+}
+
+// An entry whose `slot` is any JSON.
+fn entry_with_slot(circuit: Str, from: Str, to: Str, slot: Str) -> Text {
+  entry(circuit, from, to).trim_suffix("}") + `,"slot":` + slot + "}"
+}
+
+// Why an order was refused, and for which entry, as in "no_room x".
+fn unbuilt(reply: Reply) -> Text {
+  expect reply.status() == 409
+  "{reply.text_at("error")} {reply.text_at("circuit")}"
+}
+
+test "a circuit is built in the slot that its entry asks for" {
+  with_server(() => {
+    admin = log_in("root")
+    expect admin.post("/rings", ring_json("metro", node_names, 8)).status() == 201
+    tag_of_d = tag_of(admin, "nodes/d")
+    bank = order(admin, [entry("bank-1", "a", "c", slot: 5)])
+    expect built(bank) == "east 5 5"
+    expect stored_maps(admin)[1] == map_of([through("bank-1", :east, 5, 5)])
+    expect tag_of(admin, "nodes/d") == tag_of_d
+
+    expect built(order(admin, [entry("shop", "a", "d", slot: 8)])) == "west 8"
+    expect built(order(admin, [entry("long", "a", "b", :west, 3)])) == "west 3 3 3"
+
+    old_tag = tag_of(admin, "export")
+    mixed = [
+      entry("p", "c", "d", slot: 7),
+      entry("q", "c", "d"),
+      entry_with_slot("r", "a", "b", "null"),
+    ]
+    expect built(order(admin, mixed)) == "east 7, east 1, east 1"
+
+    (tag, late) = (tag_of(admin, "export"), if_match(admin, old_tag))
+    for slot in ["0", "65536", "1.5", `"5"`, "-1"] {
+      bad = entry_with_slot("bad", "a", "b", slot)
+      expect order(admin, [bad]).status() == 400 and order(late, [bad]).status() == 400
+    }
+
+    too_high = [entry("fine", "d", "a", slot: 2), entry("high", "a", "b", slot: 9)]
+    expect unbuilt(order(admin, too_high)) == "no_such_slot high"
+    expect admin.get("/rings/metro/trace?circuit=fine").status() == 404
+    expect tag_of(admin, "export") == tag
+    expect is_stale(order(late, too_high))
+    expect unbuilt(order(admin, [entry("bank-1", "a", "b", slot: 9)])) == "circuit_exists bank-1"
+
+    kill()
+    start([])
+    expect admin.get("/rings/metro/trace?circuit=bank-1").body == bank.json_at("traces.0")
+    expect admin.get("/rings/metro/circuits").json_at("circuits.0")
+      == `{"circuit":"bank-1","direction":"east","added_at":"a","dropped_at":"c","spans":2,"unfed":0}`
+    (script, _) = new_script(admin, "metro")
+    expect built(order(script, [entry("bank-2", "b", "d", slot: 6)])) == "east 6 6"
+    expect admin.get("/rings/metro/spans").json_at("spans.2")
+      == `{"from":"c","to":"d","direction":"east","carrying":3,"held":0,"free":5}`
+  })
+}
+
+test "a slot that's in use is sought the other way round, and is never swapped for another" {
+  with_server(() => {
+    admin = set_up_small_metro()
+    expect built(order(admin, [entry("x", "a", "b", slot: 1)])) == "west 1 1 1"
+
+    tag = tag_of(admin, "export")
+    expect order(admin, [entry("y", "d", "b", slot: 1)]).body
+      == `{"error":"slot_taken","message":"each way has a span on which that slot isn't free",`
+        + `"circuit":"y","taken":[{"from":"a","to":"b","direction":"east"},`
+        + `{"from":"d","to":"c","direction":"west"}]}`
+
+    // West is free, but isn't what was asked for.
+    expect order(admin, [entry("y", "b", "c", :east, 2), entry("z", "a", "c", :east, 2)])
+        .json_at("taken")
+      == `[{"from":"b","to":"c","direction":"east"}]`
+
+    // No slot is kept back for a later entry.
+    (any_slot, slot_2) = (entry("y", "a", "b", :east), entry("z", "a", "b", :east, 2))
+    expect unbuilt(order(admin, [any_slot, slot_2])) == "slot_taken z"
+    expect tag_of(admin, "export") == tag
+    expect built(order(admin, [slot_2, any_slot])) == "east 2, east 3"
+  })
+}
+
+test "an entry with a slot only gets no_room if each way that it may take has a full span" {
+  with_server(() => {
+    admin = set_up_small_metro()
+    filling = [entry("x", "a", "b"), entry("y", "a", "b"), entry("z", "a", "b", :west, 2)]
+    expect built(order(admin, filling)) == "east 2, east 3, west 2 2 2"
+    expect unbuilt(order(admin, [entry("new", "a", "b", slot: 2)])) == "slot_taken new"
+
+    (blocked, high) = (entry("new", "a", "b", :east, 2), entry("high", "a", "b", :east, 4))
+    refused = order(admin, [blocked, high])
+    expect unbuilt(refused) == "no_room new"
+    expect refused.json_at("full") == `[{"from":"a","to":"b","direction":"east"}]`
+    expect unbuilt(order(admin, [high, blocked])) == "no_such_slot high"
+  })
+}
+
+test "a push may move a circuit out of the slot that it was ordered in" {
+  with_server(() => {
+    admin = set_up_metro()
+    expect built(order(admin, [entry("x", "a", "c", slot: 5)])) == "east 5 5"
+    expect push_all(admin, a_to_c("x", 7)).status() == 204
+    expect built(order(admin, [entry("y", "a", "c", slot: 5)])) == "east 5 5"
   })
 }

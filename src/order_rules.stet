@@ -101,6 +101,8 @@ pub spec fn is_true_of(ring: Ring, earlier: [Path], entry: Entry, why: Unbuilt) 
     :no_room(circuit, _) => circuit == entry.circuit
       and not has_circuit(ring, circuit)
       and has_no_room(ring, earlier, entry)
+    :no_such_slot(circuit) | :slot_taken(circuit, _) =>
+      circuit == entry.circuit and not has_circuit(ring, circuit)
   }
 }
 

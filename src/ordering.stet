@@ -12,13 +12,23 @@ import ./soundness { has_shape_of }
 import ./tracing { Hop, Trace }
 
 // One circuit of an order. Its ends are any text, so that every unknown node is refused alike.
-pub data Entry is Json { circuit: Circuit, from: Text, to: Text, direction: Direction? = none }
-  where from != to, "a circuit can't end at the node where it starts"
+pub data Entry is Json {
+  circuit: Circuit,
+  from: Text,
+  to: Text,
+  direction: Direction? = none,
+  slot: Slot? = none,
+} where from != to, "a circuit can't end at the node where it starts"
 
 pub data Span is Json { from: Name, to: Name, direction: Direction }
 
-// Why an entry can't be built. `no_room` has the first full span of each way that was tried.
-pub type Unbuilt = circuit_exists(Circuit) | no_room(Circuit, List<Span>)
+// Why an entry can't be built. For each way that was tried, `no_room` has its first full span, and
+// `slot_taken` its first span on which the entry's slot isn't free.
+pub type Unbuilt =
+  | circuit_exists(Circuit)
+  | no_such_slot(Circuit)
+  | no_room(Circuit, List<Span>)
+  | slot_taken(Circuit, List<Span>)
 
 // A new circuit, which is added at node `start` and has one of `slots` on each span from there.
 pub data Path { circuit: Circuit, direction: Direction, start: Size, slots: List<Slot> }
@@ -136,10 +146,11 @@ fn Plan.find_path(self, entry: Entry) -> Path {
     why is :no_room(circuit, _) and circuit == entry.circuit and has_no_room(@ring, @paths, entry)
   }
 
+  if entry.slot is some(slot) and slot > @ring.slots { fail Unbuilt.no_such_slot(entry.circuit) }
   start = @ring.position(entry.from) else panic("the order's nodes are the ring's")
   end = @ring.position(entry.to) else panic("the order's nodes are the ring's")
   directions = directions_to_try(@ring, start, end, entry.direction)
-  var full = List<Span>()
+  var full = List<Span>(), taken = List<Span>()
   for tried, direction in directions {
     invariant every i in 0..tried { has_full_span(@ring, @paths, start, end, directions[i]) }
 
@@ -147,20 +158,34 @@ fn Plan.find_path(self, entry: Entry) -> Path {
       span_number(@ring, @ring.after(start, direction, done), direction)
     })
 
-    done = way.find_where(span => @free[span].first_from(1) is none) else return Path {
-      circuit: entry.circuit,
-      direction,
-      start,
-      slots: free_slots.choose(@free, way),
+    first_full = way.find_where(span => @free[span].first_from(1) is none)
+    if entry.slot is some(slot) {
+      done = way.find_where(span => not @free[span].has(slot)) else return Path {
+        circuit: entry.circuit,
+        direction,
+        start,
+        slots: List.filled(way.size, slot),
+      }
+
+      taken.push(span_ahead(@ring, @ring.after(start, direction, done), direction))
+    } else if first_full is none {
+      return Path { circuit: entry.circuit, direction, start, slots: free_slots.choose(@free, way) }
     }
 
-    at = @ring.after(start, direction, done)
-    prove is_full(@ring, @paths, at, direction)
-    (from, to) = (@ring.nodes[at].name, @ring.nodes[@ring.ahead(at, direction)].name)
-    full.push(Span { from, to, direction })
+    if first_full is some(done) {
+      at = @ring.after(start, direction, done)
+      prove is_full(@ring, @paths, at, direction)
+      full.push(span_ahead(@ring, at, direction))
+    }
   }
 
+  // While a way has room, another slot might do.
+  if full.size < directions.size { fail Unbuilt.slot_taken(entry.circuit, taken) }
   fail Unbuilt.no_room(entry.circuit, full)
+}
+
+fn span_ahead(ring: Ring, at: Size, direction: Direction) -> Span {
+  Span { from: ring.nodes[at].name, to: ring.nodes[ring.ahead(at, direction)].name, direction }
 }
 
 fn directions_to_try(ring: Ring, start: Size, end: Size, asked: Direction?) -> List<Direction> {
