@@ -530,8 +530,8 @@ test "pushes to different nodes at once are all kept" {
 // One ring's name begins with the other's, and their nodes have the same names.
 type RingName = metro | metro2
 
-// An entry of an order, for one of the circuits that a Run may have.
-data Route { circuit: Few, from: Few, skipped: Few, direction: Direction? }
+// An entry of an order, for one of the circuits that a Run may have. `slot` counts from 0.
+data Route { circuit: Few, from: Few, skipped: Few, direction: Direction?, slot: Few? }
 
 type Action =
   | lay_circuit(Run)  // Pushes just the nodes that the run is added to.
@@ -638,10 +638,12 @@ fn act_order(
     from: route.from,
     to: (route.from + 1 + route.skipped % 3) % 4,
     direction: route.direction,
+    slot: route.slot.map(slot => slot + 1),
   })
 
-  entries =
-    requests.map(it => entry(it.circuit, node_names[it.from], node_names[it.to], it.direction))
+  entries = requests.map(
+    it => entry(it.circuit, node_names[it.from], node_names[it.to], it.direction, it.slot)
+  )
   reply = admin.post("/rings/{ring}/circuits", order_of(entries))
   if has_stale_tag {
     expect is_stale(reply)
@@ -652,7 +654,9 @@ fn act_order(
     expect reply.status() == 409
       and (reply.text_at("error"), reply.text_at("circuit")) == match refusal {
         :circuit_exists(circuit) => ("circuit_exists", circuit)
+        :no_such_slot(circuit) => ("no_such_slot", circuit)
         :no_room(circuit, _) => ("no_room", circuit)
+        :slot_taken(circuit, _) => ("slot_taken", circuit)
       }
 
     return false
@@ -2116,5 +2120,19 @@ test "a push may move a circuit out of the slot that it was ordered in" {
     expect built(order(admin, [entry("x", "a", "c", slot: 5)])) == "east 5 5"
     expect push_all(admin, a_to_c("x", 7)).status() == 204
     expect built(order(admin, [entry("y", "a", "c", slot: 5)])) == "east 5 5"
+  })
+}
+
+test "of three orders at once for one slot, one goes each way and the last is refused" {
+  with_server(() => {
+    admin = set_up_metro()
+    replies = simulate(only: [], () => {
+      tasks.map_index(3, i => order(admin, [entry("x{i}", "a", "c", slot: 5)]))
+    })
+
+    expect replies.filter(it => it.status() == 201).map(it => built(it)).sorted()
+      == ["east 5 5", "west 5 5"]
+    expect replies.filter(it => it.status() != 201).map(it => it.text_at("error")) == ["slot_taken"]
+    expect admin.get("/rings/metro/circuits").int_at("circuits.size") == 2
   })
 }

@@ -80,10 +80,14 @@ pub fn choose_slots(free: [List<Int>]) -> List<Int> {
 }
 
 // An entry of an order, with its nodes by position.
-pub data Request { circuit: Text, from: Int, to: Int, direction: Direction? }
+pub data Request { circuit: Text, from: Int, to: Int, direction: Direction?, slot: Int? = none }
 
-// `no_room` has each full span as (from, to, direction).
-pub type Refusal = circuit_exists(Text) | no_room(Text, List<(Int, Int, Direction)>)
+// A span is (from, to, direction).
+pub type Refusal =
+  | circuit_exists(Text)
+  | no_such_slot(Text)
+  | no_room(Text, List<(Int, Int, Direction)>)
+  | slot_taken(Text, List<(Int, Int, Direction)>)
 
 // Returns the maps after the order, or fails with a Refusal.
 pub fn order(take maps: List<List<Mapping>>, slots: Int, order: [Request]) -> List<List<Mapping>> {
@@ -92,6 +96,7 @@ pub fn order(take maps: List<List<Mapping>>, slots: Int, order: [Request]) -> Li
       fail Refusal.circuit_exists(request.circuit)
     }
 
+    if request.slot is some(slot) and slot > slots { fail Refusal.no_such_slot(request.circuit) }
     build(edit maps, slots, request)
   }
 
@@ -105,15 +110,20 @@ fn build(edit maps: List<List<Mapping>>, slots: Int, request: Request) {
     .map(direction => (direction, senders(maps.size, request.from, request.to, direction)))
     .sorted_by(way => way.1.size)
 
-  var full = List<(Int, Int, Direction)>()
+  var full = List<(Int, Int, Direction)>(), taken = List<(Int, Int, Direction)>()
   for (direction, nodes) in ways {
     free = nodes.map(at => free_slots(maps, slots, at, direction))
     if free.find_where(list => list.is_empty()) is some(i) {
       full.push((nodes[i], next_node(maps.size, nodes[i], direction), direction))
+    }
+
+    usable = free.map(list => list.filter(slot => (request.slot else slot) == slot))
+    if usable.find_where(list => list.is_empty()) is some(i) {
+      taken.push((nodes[i], next_node(maps.size, nodes[i], direction), direction))
       continue
     }
 
-    chosen = choose_slots(free)
+    chosen = choose_slots(usable)
     maps[request.from].push(add(request.circuit, direction, chosen[0]))
     for i in 1..nodes.size {
       maps[nodes[i]].push(through(request.circuit, direction, chosen[i - 1], chosen[i]))
@@ -123,7 +133,8 @@ fn build(edit maps: List<List<Mapping>>, slots: Int, request: Request) {
     return
   }
 
-  fail Refusal.no_room(request.circuit, full)
+  if full.size == ways.size { fail Refusal.no_room(request.circuit, full) }
+  fail Refusal.slot_taken(request.circuit, taken)
 }
 
 fn senders(size: Int, from: Int, to: Int, direction: Direction) -> List<Int> {

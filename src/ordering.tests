@@ -25,22 +25,32 @@ test "the first entry that can't be built is blamed, and for its name before its
   ])
 }
 
-// An entry of an order. A `reused` name is one that a Run may have.
-data Drawn { reused: Few?, from: Few, skipped: Few, direction: Direction? }
+// An entry of an order. A `reused` name is one that a Run may have, and `slot` counts from 0.
+data Drawn { reused: Few?, from: Few, skipped: Few, direction: Direction?, slot: Few? }
+
+fn named_spans(names: [Name], spans: [(Int, Int, Direction)]) -> List<Span> {
+  spans.map(((from, to, direction)) => Span { from: names[from], to: names[to], direction })
+}
 
 // Builds the order, and checks its maps or its refusal against the model's.
 fn expect_as_modelled(ring: Ring, requests: [model.Request]) {
   names = ring.nodes.map(node => copy node.name)
   entries = requests.map(it => {
-    Entry { circuit: it.circuit, from: names[it.from], to: names[it.to], direction: it.direction }
+    Entry {
+      circuit: it.circuit,
+      from: names[it.from],
+      to: names[it.to],
+      direction: it.direction,
+      slot: it.slot.map(slot => Slot(slot)),
+    }
   })
 
   wanted = model.order(maps_in(ring), ring.slots, requests) catch refusal {
     expected: Unbuilt = match refusal {
       :circuit_exists(circuit) => :circuit_exists(circuit)
-      :no_room(circuit, full) => :no_room(circuit, full.map(((from, to, direction)) => {
-        Span { from: names[from], to: names[to], direction }
-      }))
+      :no_such_slot(circuit) => :no_such_slot(circuit)
+      :no_room(circuit, full) => :no_room(circuit, named_spans(names, full))
+      :slot_taken(circuit, taken) => :slot_taken(circuit, named_spans(names, taken))
     }
 
     _ = build(ring, entries) catch unbuilt {
@@ -63,6 +73,7 @@ test "agrees with the model, and gives the traces that the built ring does" (
   more_slots: Few,
   runs: List<Run>,
   order: List<Drawn>,
+  has_slots: Bool,
 ) {
   size = 2 + extra
   ring = lay_soundly(size, 1 + more_slots, runs)
@@ -72,7 +83,8 @@ test "agrees with the model, and gives the traces that the built ring does" (
     if requests.any(it => it.circuit == circuit) { continue }
     from = drawn.from % size
     to = (from + 1 + drawn.skipped % (size - 1)) % size
-    requests.push(model.Request { circuit, from, to, direction: drawn.direction })
+    slot = if has_slots { drawn.slot.map(it => it + 1) } else { none }
+    requests.push(model.Request { circuit, from, to, direction: drawn.direction, slot })
     expect_as_modelled(ring, requests)
   }
 }
@@ -87,4 +99,22 @@ test "agrees with the model on every pair of entries, on a ring of one slot" {
   }
 
   expect_as_modelled(lay_soundly(size, 1, []), requests)
+}
+
+test "agrees with the model on every entry, whichever of two slots are held on the spans from a" {
+  var maps = List.filled(3, List<Mapping>())
+  for (at, direction) in [(1, Direction.east), (2, :west)] {
+    for slot in 1..=2 {
+      if each(false, true) { maps[at].push(drop("old", direction, slot)) }
+    }
+  }
+
+  ring = Ring { ..ring_of(maps), slots: 2 }
+  for (from, to) in [(0, 1), (0, 2), (1, 0), (1, 2), (2, 0), (2, 1)] {
+    for direction in [none, some(Direction.east), some(Direction.west)] {
+      for slot in [none, some(1), some(2), some(3)] {
+        expect_as_modelled(ring, [model.Request { circuit: "x", from, to, direction, slot }])
+      }
+    }
+  }
 }
