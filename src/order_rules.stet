@@ -51,11 +51,41 @@ pub spec fn has_no_room(ring: Ring, earlier: [Path], entry: Entry) -> Bool {
   }
 }
 
-// Whether `path` is less than a lap, and joins the ends that `entry` names by a way that it may
-// take.
+pub spec fn is_taken_on_way(
+  ring: Ring,
+  earlier: [Path],
+  start: Int,
+  end: Int,
+  direction: Direction,
+  slot: Int,
+) -> Bool {
+  any done in 0..distance(ring, start, end, direction) {
+    not is_left(ring, earlier, node_after(ring, start, direction, done), direction, slot)
+  }
+}
+
+// Whether `entry` asks for a slot, and every way that it may take has a span where that's in use.
+spec fn is_slot_taken(ring: Ring, earlier: [Path], entry: Entry) -> Bool {
+  entry.slot is some(slot) and any start in 0..ring.nodes.size, end in 0..ring.nodes.size {
+    ring.nodes[start].name == entry.from
+      and ring.nodes[end].name == entry.to
+      and (entry.direction == :west or is_taken_on_way(ring, earlier, start, end, :east, slot))
+      and (entry.direction == :east or is_taken_on_way(ring, earlier, start, end, :west, slot))
+  }
+}
+
+spec fn is_slot_too_high(ring: Ring, entry: Entry) -> Bool {
+  entry.slot is some(slot) and slot > ring.slots
+}
+
+// Whether `path` is less than a lap, and joins the ends that `entry` names by a way and on slots
+// that it may take.
 pub spec fn serves(ring: Ring, path: Path, entry: Entry) -> Bool {
   path.circuit == entry.circuit
     and (entry.direction is none or entry.direction == path.direction)
+    and (if entry.slot is some(slot) {
+      every each in path.slots { each == slot }
+    })
     and path.start < ring.nodes.size
     and 1 <= path.slots.size < ring.nodes.size
     and ring.nodes[path.start].name == entry.from
@@ -96,13 +126,23 @@ pub spec fn is_fair(ring: Ring, entries: [Entry], why: Unbuilt) -> Bool {
 }
 
 pub spec fn is_true_of(ring: Ring, earlier: [Path], entry: Entry, why: Unbuilt) -> Bool {
+  if has_circuit(ring, entry.circuit) {
+    why is :circuit_exists(circuit) and circuit == entry.circuit
+  } else {
+    explains_no_path(ring, earlier, entry, why)
+  }
+}
+
+pub spec fn explains_no_path(ring: Ring, earlier: [Path], entry: Entry, why: Unbuilt) -> Bool {
   match why {
-    :circuit_exists(circuit) => circuit == entry.circuit and has_circuit(ring, circuit)
+    :circuit_exists(_) => false
+    :no_such_slot(circuit) => circuit == entry.circuit and is_slot_too_high(ring, entry)
     :no_room(circuit, _) => circuit == entry.circuit
-      and not has_circuit(ring, circuit)
+      and not is_slot_too_high(ring, entry)
       and has_no_room(ring, earlier, entry)
-    :no_such_slot(circuit) | :slot_taken(circuit, _) =>
-      circuit == entry.circuit and not has_circuit(ring, circuit)
+    :slot_taken(circuit, _) => circuit == entry.circuit
+      and not is_slot_too_high(ring, entry)
+      and is_slot_taken(ring, earlier, entry)
   }
 }
 
@@ -113,16 +153,23 @@ pub spec fn is_on_free_slots(ring: Ring, at: Int, mapping: Mapping) -> Bool {
     and if mapping.in_slot is some(slot) { is_free(ring, behind, mapping.direction, slot) }
 }
 
-// The harm to avoid: an order that disturbs what's there. Each map has to begin as it did, and go
-// on only with mappings of the ordered circuits, on slots that were free.
+// Whether `mapping` is of the entry's circuit, and uses no slot but any that the entry asks for.
+spec fn is_asked_for(mapping: Mapping, entry: Entry) -> Bool {
+  mapping.circuit == entry.circuit
+    and (entry.slot is none or mapping.in_slot is none or mapping.in_slot == entry.slot)
+    and (entry.slot is none or mapping.out_slot is none or mapping.out_slot == entry.slot)
+}
+
+// The harm to avoid: an order that disturbs what's there, or sets a node to a slot that wasn't
+// agreed. Each map has to begin as it did, and go on only with mappings that were asked for, on
+// slots that were free.
 pub spec fn only_adds(was: Ring, now: Ring, entries: [Entry]) -> Bool {
   now.nodes.size == was.nodes.size and every at in 0..was.nodes.size {
     (kept, all) = (was.nodes[at].mappings, now.nodes[at].mappings)
     kept.size <= all.size
       and (every i in 0..kept.size { all[i] == kept[i] })
       and every i in kept.size..all.size {
-        is_on_free_slots(was, at, all[i])
-          and any entry in entries { entry.circuit == all[i].circuit }
+        is_on_free_slots(was, at, all[i]) and any entry in entries { is_asked_for(all[i], entry) }
       }
   }
 }
@@ -136,6 +183,9 @@ pub spec fn are_built(was: Ring, now: Ring, entries: [Entry], traces: [Trace]) -
       and trace.added_at == entry.from
       and trace.dropped_at == entry.to
       and (entry.direction is none or entry.direction == trace.direction)
+      and if entry.slot is some(slot) {
+        every hop in trace.hops { hop.slot == slot }
+      }
   }
 }
 

@@ -4,8 +4,8 @@ import json { Json }
 import ./free_slots
 import ./layout { Name, Slot }
 import ./order_rules {
-  are_built, distance, has_circuit, has_full_span, has_no_room, is_fair, is_full, is_left,
-  is_named_in, is_plan_for, only_adds, serves, takes, takes_what_is_left,
+  are_built, distance, explains_no_path, has_circuit, has_full_span, is_fair, is_full, is_left,
+  is_named_in, is_plan_for, is_taken_on_way, only_adds, serves, takes, takes_what_is_left,
 }
 import ./ring { Circuit, Direction, Mapping, Node, Ring }
 import ./soundness { has_shape_of }
@@ -142,9 +142,7 @@ fn Plan.find_path(self, entry: Entry) -> Path {
     serves(@ring, result, entry) and takes_what_is_left(@ring, @paths, result)
   }
 
-  claim if fails Unbuilt(why) {
-    why is :no_room(circuit, _) and circuit == entry.circuit and has_no_room(@ring, @paths, entry)
-  }
+  claim if fails Unbuilt(why) { explains_no_path(@ring, @paths, entry, why) }
 
   if entry.slot is some(slot) and slot > @ring.slots { fail Unbuilt.no_such_slot(entry.circuit) }
   start = @ring.position(entry.from) else panic("the order's nodes are the ring's")
@@ -152,7 +150,16 @@ fn Plan.find_path(self, entry: Entry) -> Path {
   directions = directions_to_try(@ring, start, end, entry.direction)
   var full = List<Span>(), taken = List<Span>()
   for tried, direction in directions {
-    invariant every i in 0..tried { has_full_span(@ring, @paths, start, end, directions[i]) }
+    invariant full.size <= tried and (entry.slot is not none or full.size == tried)
+    invariant if full.size == tried {
+      every i in 0..tried { has_full_span(@ring, @paths, start, end, directions[i]) }
+    }
+
+    invariant if entry.slot is some(slot) {
+      every i in 0..tried {
+        is_taken_on_way(@ring, @paths, start, end, directions[i], slot)
+      }
+    }
 
     way = List.filled_by(@ring.spans_between(start, end, direction), done => {
       span_number(@ring, @ring.after(start, direction, done), direction)
