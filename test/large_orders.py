@@ -25,6 +25,15 @@ def order(status, numbers):
     return json.loads(call("POST", f"{RING}/circuits", status, {"circuits": entries}))
 
 
+def order_in_slots(status, slots, direction):
+    """Each entry crosses every node, and asks for its slot."""
+    start, end = (NODES[0], NODES[-1]) if direction == "east" else (NODES[-1], NODES[0])
+    entries = [
+        {"circuit": name("agreed", slot), "from": start, "to": end, "direction": direction, "slot": slot} for slot in slots
+    ]
+    return json.loads(call("POST", f"{RING}/circuits", status, {"circuits": entries}))
+
+
 def expect_lists(spares, ordered):
     """Checks all four lists. `spares` has the slots that each node drops, and each has a name of its own."""
     circuits = [
@@ -65,6 +74,16 @@ try:
     spares = [chance.sample(range(1, SLOTS + 1), 2_906 + (at < 64)) for at in range(256)]
     push_spares(spares, range(128))
     push_spares(spares, range(128, 256))
+
+    # The spares only hold eastward slots.
+    slots = range(SLOTS - 999, SLOTS + 1)
+    assert order_in_slots(409, slots, "east")["error"] == "slot_taken"
+    traces = order_in_slots(201, slots, "west")["traces"]
+    assert [[hop["slot"] for hop in trace["hops"]] for trace in traces] == [[slot] * 255 for slot in slots]
+
+    # This takes those circuits down again, from their adds.
+    push_spares(spares, range(128, 256))
+    push_spares(spares, range(128))
 
     traces = order(201, range(1_000))["traces"]
     ordered = [trace["circuit"] for trace in traces]
