@@ -55,6 +55,11 @@ spans are, and release it:
     curl $URL/rings/metro/spans.csv --oauth2-bearer $KEY
     curl -X DELETE "$URL/rings/metro/circuits?circuit=tv" --oauth2-bearer $KEY
 
+If a circuit's slot has been agreed beforehand, give it as `slot`:
+
+    curl $URL/rings/metro/circuits --oauth2-bearer $KEY \
+      --json '{"circuits": [{"circuit": "radio", "from": "a", "to": "b", "slot": 5}]}'
+
 **Ordered mappings are ordinary ones.** A script that pushes an old map without `If-Match` can undo
 an order's add, and gets 204, though the circuit is then down. So have every script send `If-Match`.
 Such a circuit is listed with `spans` 0 and some `unfed`. Release it, and order it again.
@@ -66,7 +71,7 @@ Such a circuit is listed with `spans` 0 and some `unfed`. Release it, and order 
 | `PUT /rings/:ring/nodes/:node` | Replaces a node's map with `{mappings}` | engineer, key |
 | `PATCH /rings/:ring/nodes` | Replaces several at once: `{nodes: [{name, mappings}]}`, as in an export | engineer, key |
 | `GET /rings/:ring/nodes/:node` | Shows a node's map, with its `ETag` | engineer, key |
-| `POST /rings/:ring/circuits` | Builds `{circuits: [{circuit, from, to, direction}]}`, all or none | engineer, key |
+| `POST /rings/:ring/circuits` | Builds `{circuits: [{circuit, from, to, direction, slot}]}`, all or none | engineer, key |
 | `DELETE /rings/:ring/circuits?circuit=…` | Removes every mapping with that name | engineer, key |
 | `GET /rings/:ring/circuits`, `circuits.csv` | Lists `{circuit, direction, added_at, dropped_at, spans, unfed}` | engineer, key |
 | `GET /rings/:ring/spans`, `spans.csv` | Lists `{from, to, direction, carrying, held, free}` | engineer, key |
@@ -91,10 +96,21 @@ A push gets 204, 412 if it's stale, or 409 with the first fault that was found. 
 there is one.
 
 An order has 1 to 1,000 entries, and gets 201 with their `traces`. An entry with no `direction` goes
-the shorter way, east on a tie, or the other way if that has a full span. It takes the slot that
-stays free for longest, and changes slots only where that runs out. If an entry can't be built, the
-order gets 409 `circuit_exists` or `no_room`, with its name in `circuit`. For `no_room`, `full` has
-the first full span of each way that was tried. Orders and releases take `If-Match` as a `PATCH` does.
+the shorter way, east on a tie, or the other way if it doesn't fit there. With no `slot`, or a null
+one, it takes the slot that stays free for longest, and changes slots only where that runs out. With
+a `slot`, it has that one on every span, or isn't built. Entries are built in the order given, so put
+those with a `slot` first, or another may take it. Orders and releases take `If-Match` as a `PATCH`
+does.
+
+If an entry can't be built, the order gets 409 with its name in `circuit`, and the first of these
+that's true as its `error`:
+
+| Error | Why |
+|-|-|
+| `circuit_exists` | A mapping already has that name |
+| `no_such_slot` | Its `slot` is above the ring's number of slots |
+| `no_room` | Each way that it may take has a full span. `full` has the first on each way |
+| `slot_taken` | Each such way has a span where its `slot` isn't free. `taken` has the first on each way |
 
 In the list of circuits, `spans` counts the hops of a circuit's trace, and `unfed` its mappings that
 aren't on it. One with no add has no direction or ends. In the list of spans, `carrying` counts the
@@ -136,8 +152,11 @@ Proved of orders and releases (src/state.stet, src/ordering.stet, src/order_rule
   circuits, whose names were new, and only on slots that were free.
 - An accepted order has built every entry between its two ends, in any direction that it asked for,
   and the traces that it gives are those of the stored ring.
-- An order gets `circuit_exists` only if a mapping has that name, and `no_room` only if every way that
-  the entry may take has a full span, once the entries before it have been given slots.
+- An entry with a `slot` has it on every hop of its trace, and none of its mappings has another.
+- An order gets `circuit_exists` only if a mapping has that name, and `no_such_slot` only if the entry's
+  `slot` is above the ring's. It gets `no_room` only if every way that the entry may take has a full
+  span, and `slot_taken` only if the entry has a `slot` that's in use on every such way, once the
+  entries before it have been given slots.
 - A release removes the mappings with that name, and leaves all others in their order. What's left is
   sound, so a release is never refused for that.
 - Each is accepted only if any tag that it asks for is the current one. A refused one changes nothing,
@@ -166,7 +185,8 @@ Only tested:
 - That the routes pass on what was sent, and answer with the right status. The whole server is
   compared with a slow model, through pushes, orders, releases, deletions and power failures.
 - That an order that has room is accepted, and so is the release of a circuit that exists. Which way
-  and which slots an order takes, and which spans `full` names, are compared with the model.
+  an order takes, which slots it chooses for an entry with no `slot`, that `no_room` comes before
+  `slot_taken`, and which spans `full` and `taken` name, are compared with the model.
 - That the lists agree with the export and the traces, and show one moment.
 - That a node's tag changes just when its mappings do, and that no tag comes with two different maps.
   So it's tested, with races too, that a push with `If-Match` only replaces what its sender read.
@@ -187,5 +207,5 @@ Only tested:
   1 s. Making the tag of the largest map took 0.1 s, or 0.3 s if its names were all quotation marks.
   A read or a `PUT` does that once, and a `PUT` with a tag does it twice.
 - Orders and lists on a million mappings with the longest names. An order of 1,000 through 256 nodes
-  took about 0.8 s and a release 0.6 s, while other writes waited. A list of spans took up to 0.3 s,
-  and one of a million circuits 1.5 s, or 2 s as CSV.
+  took about 1 s, with `slot` or without, and a release 0.6 s, while other writes waited. A list of
+  spans took up to 0.3 s, and one of a million circuits 1.5 s, or 2 s as CSV.
