@@ -153,25 +153,27 @@ Proved of orders and releases (src/state.stet, src/ordering.stet, src/order_rule
 - An accepted order has built every entry between its two ends, in any direction that it asked for,
   and the traces that it gives are those of the stored ring.
 - An entry with a `slot` has it on every hop of its trace, and none of its mappings has another.
-- An order gets `circuit_exists` only if a mapping has that name, and `no_such_slot` only if the entry's
-  `slot` is above the ring's. It gets `no_room` only if every way that the entry may take has a full
-  span, and `slot_taken` only if the entry has a `slot` that's in use on every such way, once the
-  entries before it have been given slots.
-- A release removes the mappings with that name, and leaves all others in their order. What's left is
-  sound, so a release is never refused for that.
-- Each is accepted only if any tag that it asks for is the current one. A refused one changes nothing,
-  and neither changes another ring.
+- An order gets `circuit_exists` only if a mapping has the entry's name, and `no_such_slot` only if
+  the entry's `slot` is above the ring's number of slots.
+- It gets `no_room` only if every way that the entry may take has a full span, and `slot_taken` only
+  if the entry's `slot` is in use on every such way. Both count the slots of the order's earlier
+  entries, and where those go is only tested. So a refused order may still fit if you rearrange it.
+- A release removes all of the circuit's mappings, and leaves the others in their order. It's never
+  refused for the ring that it would leave.
+- An order or a release with `If-Match` is accepted only if that's the current tag. A refused one
+  changes nothing, and neither changes another ring.
 
 Proved of access (src/access.stet, src/people.stet):
-- The check in front of pushes, orders, releases, maps, traces, exports and lists lets in only a
-  member, or a key for that very ring.
+- The check in front of pushes, orders, releases, maps, traces, exports and lists lets in only someone
+  with an account, or a key for that very ring. What each role may do is only tested.
 - `POST /people` adds nobody until the library has confirmed the caller's own password. The compiler
   checks that no other route adds an account or signs anyone up.
 
 Where the proofs stop:
 - They take Stet's libraries on trust, including the store's tables and who is signed in.
-- They begin with a request that has been read, and end at a ring or a trace as a value. One that fits
-  can still be refused for its size, for a name, or because the server is out of time or room.
+- They don't cover reading a request, such as its `slot` or its `If-Match`, or writing the reply.
+- A request that breaks none of these rules can still be refused for its size, for a name, or because
+  the server is out of time or room.
 - They compare tags, and don't say how one is made. A node's is 128 bits of its map's SHA-256, and an
   export's is an id that's new with each change.
 - Soundness is proved from an empty server on. Stored rings aren't checked again at startup.
@@ -184,9 +186,11 @@ order would leave is checked as a push's is.
 Only tested:
 - That the routes pass on what was sent, and answer with the right status. The whole server is
   compared with a slow model, through pushes, orders, releases, deletions and power failures.
-- That an order that has room is accepted, and so is the release of a circuit that exists. Which way
-  an order takes, which slots it chooses for an entry with no `slot`, that `no_room` comes before
-  `slot_taken`, and which spans `full` and `taken` name, are compared with the model.
+- That an order is accepted if each entry in turn has room, and so is the release of a circuit that
+  exists.
+- Which way an entry takes, which slots it gets if it has no `slot`, and that it gets no mappings
+  besides those on its trace.
+- That `no_room` comes before `slot_taken`, and which spans `full` and `taken` name.
 - That the lists agree with the export and the traces, and show one moment.
 - That a node's tag changes just when its mappings do, and that no tag comes with two different maps.
   So it's tested, with races too, that a push with `If-Match` only replaces what its sender read.
