@@ -57,3 +57,55 @@ Each of these was seen, and may be as you want it.
   client can tell from whole ones. A second server on the same data, and data behind a link.
 - A million mappings, the largest map, the longest reply to an order, spans whose free slots
   alternate, 60 exports at once, and a server with only 400 MB of memory.
+
+## 2027-01-07, again, of aa4459c
+No new bug. This review looked where the one above didn't.
+
+**The bug above is still there.** It also came with 992,000 mappings on 64 nodes, from the first
+small write after the orders. On the ring of its steps, 61 of 239 requests to create a ring or add a
+person got that 500. None of the 30 refused rings had been created, and four restarts lost nothing.
+
+### For the owner to decide
+Each of these was seen, and may be as you want it. The first matters most.
+- **Slow downloads can stop orders and releases for as long as they last.** Start the server with
+  `STET_MEMORY=2G`, and give a ring 48 nodes and 38,000 circuits of 23 spans, with 100-byte names.
+  Begin an export that's read at 9,600 bit/s, order one circuit from the first node east to the last,
+  and repeat. Each round took another 150 MB, and the eighth order got 503, "low on memory".
+  - Releases on that ring got 503 too, and orders still did a minute after the last download began.
+    No download was cut off to make room, and each had about 17 hours to go. Revoking their key
+    ended it within 10 s.
+  - With 384,000 mappings and 30-byte names it took 21 downloads in 1 GB, or 46 in 2 GB. In the
+    second case, orders on a small ring got 507 as well from the 54th on. So one ring's key can hold
+    up the others.
+  - README.md allows a refusal when the server is out of room, but doesn't say how much memory to
+    give it. SPEC.md expects frequent exports over slow links.
+- **A name that isn't escaped can release another circuit.** With circuits `AT` and `AT&T`,
+  `DELETE /rings/t/circuits?circuit=AT&T` gets 204 and removes `AT`, and a trace shows `AT` too.
+  Likewise `?circuit=A+B` removes `A B`. That's how URLs work, but README.md's examples put the name
+  straight in. An unknown field in a body gets 400, while one in the query is ignored.
+- **Some conditions are ignored.** A `PUT` with `If-None-Match: *` replaces a map that has mappings,
+  and `DELETE /rings/:ring` with a stale `If-Match` deletes the empty ring. Both get 204. A `GET` of
+  an export with its current tag in `If-Match` gets 412.
+- **An export can't be pushed back as it is.** `PATCH` gives 400 for its `name`, so only its `nodes`
+  may be sent. Nor may a push be gzipped (415), or begin with a byte order mark (400).
+- **Putting back an old copy of the data brings back revoked keys.** README.md says nothing about
+  backups.
+- **A person's 21st login ends their least recently used session,** so a script that logs in on each
+  run can log its owner out. Neither README.md nor NOTES.md says so.
+- **`rоot`, with a Cyrillic о, can be added beside `root`.** Only an admin can do that.
+- **More names have no ' in CSV:** ` 1 PM` and ` =1` with a space first, `1st Jan`, `#N/A` and
+  `2027-01-07T09:30Z`. Again there was no spreadsheet to try them in.
+
+### What was tried, on the built server
+- 24 downloads over real sockets, at 2,400 or 9,600 bit/s for their first 35 minutes. All came whole.
+- 48 scripts that edit their own nodes with `If-Match`, two planners and four readers, all at once
+  for two minutes, and then a kill. No change was lost, and no tag came with two different exports.
+  That ring's CSV matched its JSON row for row, and its nodes went unchanged into a new ring.
+- 40 callers at once on the largest exports, maps and lists, with names that hardly compress. Eight
+  at once with names that compress very well, or that are costly to mark in CSV.
+- Writes that the disk refuses, memory filled with rings and then a restart, and stalled uploads
+  from a stranger and from a key.
+- People's names and passwords, key labels, and idempotency keys on logins, people and keys. Removing
+  the first admin and restarting. Paging through 2,988 rings, and ending 3,000 keys by deleting their
+  ring or removing their maker.
+- `HEAD`, ranges, conditional reads, odd paths and encodings, HTTP/1.0, and the settings for a proxy.
