@@ -2136,3 +2136,36 @@ test "of three orders at once for one slot, one goes each way and the last is re
     expect admin.get("/rings/metro/circuits").int_at("circuits.size") == 2
   })
 }
+
+// Creates a "metro" of 8 slots, and orders circuits whose names are alike in a URL into slots 1 to
+// 4. Returns the admin, and the tag of the empty export.
+fn set_up_lookalikes() -> (TestClient, Text) {
+  admin = log_in("root")
+  expect admin.post("/rings", ring_json("metro", node_names, 8)).status() == 201
+  empty_tag = tag_of(admin, "export")
+  expect built(order(admin, lookalikes.map(name => entry(name, "a", "b"))))
+    == "east 1, east 2, east 3, east 4"
+  (admin, empty_tag)
+}
+
+const lookalikes: List<Text> = ["AT", "AT&T", "A B", "A+B"]
+
+test "an unescaped & in a circuit's name doesn't release or trace another circuit" {
+  with_server(() => {
+    (admin, _) = set_up_lookalikes()
+    tag = tag_of(admin, "export")
+    for query in ["circuit=AT&T", "circuit=AT&", "circuit=AT&dry_run=1"] {
+      expect admin.delete("/rings/metro/circuits?{query}").status() == 400
+      expect admin.get("/rings/metro/trace?{query}").status() == 400
+      expect admin.get("/rings/metro/trace.csv?{query}").status() == 400
+    }
+
+    expect cells(admin, "circuits.csv").size == 4 and tag_of(admin, "export") == tag
+
+    expect cells(admin, "trace.csv?circuit=A%2BB") == ["A+B|east|1|a|b|4"]
+    expect cells(admin, "trace.csv?circuit=A+B") == ["A B|east|1|a|b|3"]
+    expect admin.delete("/rings/metro/circuits?circuit=AT%26T").status() == 204
+    expect admin.get("/rings/metro/trace?circuit=AT%26T").status() == 404
+    expect admin.get("/rings/metro/trace?circuit=AT").int_at("hops.0.slot") == 1
+  })
+}
