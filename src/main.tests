@@ -2169,3 +2169,45 @@ test "an unescaped & in a circuit's name doesn't release or trace another circui
     expect admin.get("/rings/metro/trace?circuit=AT").int_at("hops.0.slot") == 1
   })
 }
+
+table QueryPiece | text: Str {
+  ampersand      | "&"
+  escaped        | "%26"
+  equals         | "="
+  semicolon      | ";"
+  question_mark  | "?"
+  letter         | "T"
+  field          | "circuit"
+}
+
+type QueryPieces = List<QueryPiece> where it.size <= 4
+
+test "a release or a trace goes by the whole of its query, or gets 400" (
+  before: QueryPiece?,
+  after: QueryPieces,
+) {
+  set_time_limit(120s)
+  written = "AT" + after.map(piece => piece.text).join("")
+  name = written.replace("%26", "&")
+  query = (before.map(piece => "{piece.text}&") else "") + "circuit={written}"
+  with_server(() => {
+    admin = set_up_metro()
+
+    // Wherever the name might be cut short, there's a circuit to be taken for it.
+    names = List.filled_by(name.size, last => name[..last + 1])
+    expect order(admin, names.map(it => entry(it, "a", "b"))).status() == 201
+    trace = admin.get("/rings/metro/trace?{query}")
+    sheet = admin.get("/rings/metro/trace.csv?{query}")
+    released = admin.delete("/rings/metro/circuits?{query}")
+    left = json.decode<List<Mapping>>(admin.get("/rings/metro/nodes/a").json_at("mappings"))
+    if query.has('&') {
+      expect [trace, sheet, released].all(reply => reply.status() == 400)
+      expect left.size == names.size
+    } else {
+      expect trace.text_at("circuit") == name
+      expect csv.rows(sheet.body, ',')[1][5] == "{names.size}"
+      expect released.status() == 204
+      expect left.map(it => it.circuit[..]) == names[..names.size - 1]
+    }
+  })
+}
