@@ -66,6 +66,8 @@
 - A span that `no_room` or `slot_taken` names may have been used by the order's earlier entries.
 - An order that's retried with its `Idempotency-Key` isn't built again. It gets the first reply, or
   409 `already_done` if that was over 1 MiB.
+- A release or a trace gets 400 if its query has an unescaped `&`, or anything besides `circuit`. A
+  `+` there is a space.
 - A release removes every mapping with the circuit's name, fed or not. If there's none it gets 404,
   even with a stale `If-Match`.
 - Ordered mappings are ordinary ones, so a push may change or remove them, even if they were ordered

@@ -28,7 +28,7 @@ Build a circuit from its drop back to its add, and then trace it and export the 
     push c '{"kind": "drop", "circuit": "bank-1", "direction": "east", "in_slot": 7}'
     push b '{"kind": "through", "circuit": "bank-1", "direction": "east", "in_slot": 1, "out_slot": 7}'
     push a '{"kind": "add", "circuit": "bank-1", "direction": "east", "out_slot": 1}'
-    curl "$URL/rings/metro/trace?circuit=bank-1" --oauth2-bearer $TOKEN
+    curl -G $URL/rings/metro/trace --data-urlencode 'circuit=bank-1' --oauth2-bearer $TOKEN
     curl --compressed $URL/rings/metro/export.csv --oauth2-bearer $TOKEN
 
 East goes from each node to the next in the ring's list, and from the last to the first. West goes
@@ -51,9 +51,14 @@ Or name a circuit's two ends, and have the service find its way and its slots. T
 spans are, and release it:
 
     curl $URL/rings/metro/circuits --oauth2-bearer $KEY \
-      --json '{"circuits": [{"circuit": "tv", "from": "a", "to": "c"}]}'
+      --json '{"circuits": [{"circuit": "AT&T", "from": "a", "to": "c"}]}'
     curl $URL/rings/metro/spans.csv --oauth2-bearer $KEY
-    curl -X DELETE "$URL/rings/metro/circuits?circuit=tv" --oauth2-bearer $KEY
+    curl -X DELETE -G $URL/rings/metro/circuits --data-urlencode 'circuit=AT&T' --oauth2-bearer $KEY
+
+**Always escape a circuit's name in a URL,** as `--data-urlencode` does. A release or a trace gets 400
+if its query has an unescaped `&`, or anything besides `circuit`. But a `+` is a space, so
+`?circuit=A+B` means the circuit `A B`, and `A+B` is written `A%2BB`. Nor can the service tell if a
+`%41` was part of the name, or if your client dropped what came after a `#`.
 
 If a circuit's slot has been agreed beforehand, give it as `slot`:
 

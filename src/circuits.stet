@@ -83,9 +83,10 @@ fn refusal(why: Unbuilt) -> Refusal {
 }
 
 fn release(user: OnRing, request: Request, wanted: Wanted) -> Response {
+  circuit = wanted.whole_name(request)
   basis = maps.export_basis(request)
   database.write(request, user.caller, (state, tx) => {
-    state.release(user.ring, wanted.circuit, tx.new_id(), basis) catch Fault(_) {
+    state.release(user.ring, circuit, tx.new_id(), basis) catch Fault(_) {
       panic("a circuit's mappings only feed its own")
     }
 

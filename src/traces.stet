@@ -15,14 +15,24 @@ pub fn add_routes(edit router: http.Router<Text>) {
 }
 
 // It's in the query and not the path, because circuits' names often have slashes.
-pub data Wanted is http.Query { circuit: Circuit }
+pub type Wanted { circuit: Circuit }
+pub Wanted is http.Query
+
+// The library skips the fields that it doesn't know, so it reads ?circuit=AT&T as the circuit AT.
+pub fn Wanted.whole_name(self, request: Request) -> Circuit {
+  if request.target().cut('?').1 is some(query) and query.has('&') {
+    fail error.bad_request("the query can only have circuit, so write an & in its name as %26")
+  }
+
+  @circuit
+}
 
 fn as_json(user: OnRing, request: Request, wanted: Wanted) -> Trace {
-  find(request, user.ring, wanted.circuit)
+  find(request, user.ring, wanted.whole_name(request))
 }
 
 fn as_csv(user: OnRing, request: Request, wanted: Wanted) -> Response {
-  trace = find(request, user.ring, wanted.circuit)
+  trace = find(request, user.ring, wanted.whole_name(request))
   var sheet = spreadsheet.new()
   spreadsheet.write_row(edit sheet, ["circuit", "direction", "hop", "from", "to", "slot"])
   for done, hop in trace.hops {
