@@ -2211,3 +2211,54 @@ test "a release or a trace goes by the whole of its query, or gets 400" (
     }
   })
 }
+
+test "a write with If-None-Match gets 400, and doesn't take a live circuit down" {
+  with_server(() => {
+    (admin, _) = set_up_lookalikes()
+    expect admin.post("/rings", metro.replace("metro", "rural")).status() == 201
+    tag = tag_of(admin, "export")
+    careful = admin.with_header("if-none-match", each("*", tag[..], `"other"`, " ", "ö"))
+    for client in [careful, if_match(careful, tag), if_match(careful, `W/"old"`)] {
+      expect push(client, "a", []).status() == 400
+      expect push_all(client, [("a", [])]).status() == 400
+      expect order(client, [entry("new", "c", "d")]).status() == 400
+      expect release(client, "AT").status() == 400
+      for ring in ["metro", "rural", "other"] {
+        expect client.delete("/rings/{ring}").status() == 400
+      }
+    }
+
+    expect revalidate(admin, "export", tag) == 304
+    expect admin.get("/rings").int_at("rings.size") == 2
+  })
+}
+
+test "deleting a ring takes the export's tag, with 412 after 404 and before 409" {
+  with_server(() => {
+    (admin, empty_tag) = set_up_lookalikes()
+    ((script, _), late) = (new_script(admin, "metro"), if_match(admin, empty_tag))
+    expect late.delete("/rings/other").status() == 404
+    expect is_stale(late.delete("/rings/metro"))
+    expect if_match(admin, tag_of(admin, "export")).delete("/rings/metro").status() == 409
+
+    for name in lookalikes { expect release(admin, name).status() == 204 }
+    expect is_stale(late.delete("/rings/metro"))
+    expect script.get("/rings/metro/export").status() == 200
+
+    current = if_match(admin, each(tag_of(admin, "export"), "*"))
+    expect current.delete("/rings/metro").status() == 204
+    expect current.delete("/rings/metro").status() == 404
+  })
+}
+
+test "a ring isn't deleted by a tag that a push at the same time has made stale" {
+  with_server(() => {
+    admin = set_up_small_metro()
+    holder = if_match(admin, tag_of(admin, "export"))
+    statuses = simulate(only: [], () => tasks.map_index(2, i => {
+      if i == 0 { push(admin, "b", []).status() } else { holder.delete("/rings/metro").status() }
+    }))
+
+    expect statuses == [204, 409] or statuses == [204, 412]
+  })
+}
