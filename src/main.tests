@@ -600,6 +600,7 @@ fn act(
 
       released
     }
+    :delete_and_create if has_stale_tag => admin.delete("/rings/{ring}")
     :delete_and_create => {
       is_empty = maps.all(mappings => mappings.is_empty())
       expect admin.delete("/rings/{ring}").status() == if is_empty { 204 } else { 409 }
@@ -2260,5 +2261,43 @@ test "a ring isn't deleted by a tag that a push at the same time has made stale"
     }))
 
     expect statuses == [204, 409] or statuses == [204, 412]
+  })
+}
+
+// It finds each route by itself, so one that's added later has to be listed here.
+test "a write to a ring goes ahead only if every condition that it has is met" {
+  with_server(() => {
+    admin = log_in("root")
+    for number, (method, pattern) in scenarios.served_routes() {
+      if method == "GET" or not pattern.contains(":ring") or pattern.contains("/keys") { continue }
+      (path, body, success) = match "{method} {pattern}" {
+        "PUT /rings/:ring/nodes/:node" => ("/nodes/b", map_of([]), 204)
+        "PATCH /rings/:ring/nodes" => ("/nodes", maps_of([("b", [])]), 204)
+        "POST /rings/:ring/circuits" => ("/circuits", order_of([entry("y", "c", "d")]), 201)
+        "DELETE /rings/:ring/circuits" => ("/circuits?circuit=x", Text(), 204)
+        "DELETE /rings/:ring" => ("", Text(), 204)
+        else => panic("give this route a request that it accepts")
+      }
+
+      ring = "/rings/r{number}"
+      expect admin.post("/rings", ring_json("r{number}", node_names, 3)).status() == 201
+      tagged = ring + if method == "PUT" { path } else { "/export" }
+      expect admin.put("{ring}/nodes/b", map_of([drop("old", :east, 1)])).status() == 204
+      old_tag = admin.get(tagged).header("etag")
+      kept: List<Mapping> = if path == "" { [] } else { [drop("x", :east, 1)] }
+      expect admin.put("{ring}/nodes/b", map_of(kept)).status() == 204
+      tag = admin.get(tagged).header("etag")
+
+      for client in [admin, if_match(admin, "*"), if_match(admin, tag), if_match(admin, old_tag)] {
+        for unless in ["*", tag[..], old_tag[..]] {
+          careful = client.with_header("if-none-match", unless)
+          expect careful.call(method, ring + path, body).status() == 400
+        }
+      }
+
+      expect is_stale(if_match(admin, old_tag).call(method, ring + path, body))
+      expect admin.get(tagged).header("etag") == tag
+      expect if_match(admin, tag).call(method, ring + path, body).status() == success
+    }
   })
 }
