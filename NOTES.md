@@ -25,6 +25,8 @@
 12. Each list of circuits or spans agrees with the export and the traces of one moment.
 13. A circuit that's ordered with a `slot` is never built on any other slot.
 14. An order in which no entry has a `slot` gets the same answer as before entries could have one.
+15. No push, order, release or ring's deletion goes ahead with its `If-Match` or `If-None-Match`
+    ignored.
 
 ## Other rules
 - A node may *expect* a slot that nobody sends, but may never *send* on one that its neighbour doesn't
@@ -40,6 +42,8 @@
 - `If-Match` is one tag, exactly as it was given. A list of tags, a tag without its `W/` and an empty
   header are all stale. A stale push gets 412 even if it would have changed nothing.
 - A push gets 400, 401, 403 or 404 before 412, and 412 before a 409 for its maps.
+- A write's 400 for `If-None-Match` comes after 401 and 403 and before 404, even if the header is
+  empty. Creating a ring, and the routes for keys and people, take no conditions.
 - A node's tag depends only on its mappings and on its own and its ring's names. So it outlasts
   restarts, and is good again if the map is put back as it was. An export's old tag never is.
 - A push that's retried with its `Idempotency-Key` gets the first reply, with the tag of the map that

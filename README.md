@@ -47,6 +47,10 @@ If someone else changed that map meanwhile, you get 412 `stale` and nothing chan
 make your edit again. Otherwise the reply has the node's new tag. A `PATCH` takes the tag of the
 ring's export in the same way. With no `If-Match`, or with `*`, the later push wins.
 
+Deleting a ring takes the export's tag too, and gets 412 after 404 and before 409. A push, an order,
+a release or a ring's deletion with any `If-None-Match` gets 400. To fill a node only if it's still
+empty, send the tag of its empty map as `If-Match`.
+
 Or name a circuit's two ends, and have the service find its way and its slots. Then see how full the
 spans are, and release it:
 
@@ -143,7 +147,8 @@ Proved of the stored rings (src/state.stet, src/wiring.stet):
   names then have exactly the mappings that were sent, in order, and every other node and ring is as
   it was. A refused push changes nothing, and nor does one that leaves every map as it was.
 - Every stored ring is sound after every change, by any route, including one that's added later.
-- A ring keeps its nodes and slots. A new one starts empty, and only an empty one is deleted.
+- A ring keeps its nodes and slots. A new one starts empty, and only an empty one is deleted, if
+  any tag that was asked for is the current one.
 - In a sound ring, whatever a node sends is received by its neighbour, and never as another circuit.
 
 Proved of their traces (src/traces.stet, src/tracing.stet):
@@ -199,6 +204,8 @@ Only tested:
 - That the lists agree with the export and the traces, and show one moment.
 - That a node's tag changes just when its mappings do, and that no tag comes with two different maps.
   So it's tested, with races too, that a push with `If-Match` only replaces what its sender read.
+- That no push, order, release or ring's deletion goes ahead with its `If-Match` or `If-None-Match`
+  ignored, and that a release or a trace goes by the whole of its query.
 - The order of refusals, and the limit on guesses at an admin's password.
 - That data from before nodes had tags still opens, in the built server.
 - That a refusal blames mappings that really have its problem.

@@ -49,7 +49,7 @@ fn show(user: OnRing, request: Request, node: Str) -> Response {
 
 fn push_one(user: OnRing, request: Request, node: Name, map: OneMap) -> Response {
   pushed = Node { name: node, mappings: map.mappings }
-  basis: Basis = if if_match(request) is some(etag) { :map(node, etag) } else { :anything }
+  basis: Basis = if required_tag(request) is some(etag) { :map(node, etag) } else { :anything }
   accepted = http.empty(204).header("etag", tags.of_map(user.ring, pushed).etag())
   push(user, request, [pushed], basis, accepted)
 }
@@ -60,12 +60,16 @@ fn push_several(user: OnRing, request: Request, maps: SeveralMaps) -> Response {
 
 // What a request that may change any node was made from.
 pub fn export_basis(request: Request) -> Basis {
-  if if_match(request) is some(etag) { :export(etag) } else { :anything }
+  if required_tag(request) is some(etag) { :export(etag) } else { :anything }
 }
 
-// The ETag that a push asks for, unless any will do. `check_preconditions` can't judge it, since
+// The ETag that a write asks for, unless any will do. `check_preconditions` can't judge it, since
 // that never lets a weak one match.
-fn if_match(request: Request) -> Text? {
+fn required_tag(request: Request) -> Text? {
+  if request.header_bytes("if-none-match") is not none {
+    fail error.bad_request("a write can't have If-None-Match, so send the tag as If-Match")
+  }
+
   etag = (try request.header_bytes("if-match")).utf8_lossy()
   if etag == "*" { none } else { etag }
 }

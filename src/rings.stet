@@ -5,6 +5,7 @@ import server/http { Created, Reply, Request, Response, SignedIn }
 import server/verbs { Verbs }
 import ./access { Planner }
 import ./layout { Layout, Name, NodeNames, Slot }
+import ./maps
 import ./state { database }
 
 pub fn add_routes(edit router: http.Router<Text>) {
@@ -38,8 +39,9 @@ fn create(planner: Planner, request: Request, ring: RingSummary) -> Response {
 }
 
 fn delete(planner: Planner, request: Request, ring: Str) -> Response {
+  basis = maps.export_basis(request)
   database.write(request, planner.caller, (state, tx) => {
-    state.delete_ring(ring)
+    state.delete_ring(ring, basis)
     api_keys.revoke_team_keys(edit tx, ring)
     http.empty(204)
   })

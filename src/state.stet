@@ -105,13 +105,18 @@ pub fn State.create_ring(edit self, name: Name, layout: Layout, version: Str) {
 }
 
 // A ring has to be emptied first, so that one slip can't lose its maps.
-pub fn State.delete_ring(edit self, name: Str) {
-  claim succeeds == ((old self).stored(name) is some(was) and is_empty(was))
+pub fn State.delete_ring(edit self, name: Str, basis: Basis) {
+  claim succeeds
+    == ((old self).stored(name) is some(was)
+      and (old self).still_has(name, basis)
+      and is_empty(was))
   claim if succeeds { @stored(name) is none } else { identical(self, old self) }
   claim @differs_only_in(old self, name)
   claim if (old self).is_valid() { @is_valid() }
 
-  if @ring(name).nodes.any(node => not node.mappings.is_empty()) {
+  ring = @ring(name)
+  @check_basis(name, basis)
+  if ring.nodes.any(node => not node.mappings.is_empty()) {
     fail error.conflict("the ring still has mappings", code: "not_empty")
   }
 
