@@ -2301,3 +2301,43 @@ test "a write to a ring goes ahead only if every condition that it has is met" {
     }
   })
 }
+
+// A refusal's status, error and field. Its message has to begin with that field.
+fn blame(reply: Reply) -> Text {
+  field = reply.text_at("field")
+  expect reply.text_at("message").starts_with("{field}: ")
+  "{reply.status()} {reply.text_at("error")} {field}"
+}
+
+test "a refusal for an unknown node, a repeat or a control character says where it is" {
+  with_server(() => {
+    (admin, ok) = (set_up_metro(), entry("ok", "a", "b"))
+    expect blame(order(admin, [ok, entry("two", "a", "zz")])) == "404 not_found circuits[1].to"
+    expect blame(order(admin, [ok, entry("two", "yy", "zz")])) == "404 not_found circuits[1].from"
+    expect blame(order(admin, [ok, entry("two", "a", "b"), ok]))
+      == "400 bad_request circuits[2].circuit"
+    expect blame(push_all(admin, [("a", []), ("zz", [])])) == "404 not_found nodes[1].name"
+    expect blame(push_all(admin, [("a", []), ("b", []), ("a", [])]))
+      == "400 bad_request nodes[2].name"
+
+    drops: List<Mapping> = [drop("ok", :east, 1), drop("x\u{85}", :east, 2)]
+    expect blame(order(admin, [ok, entry("x\u{85}", "a", "b")]))
+      == "400 bad_request circuits[1].circuit"
+    expect blame(push(admin, "a", drops)) == "400 bad_request mappings[1].circuit"
+    expect blame(push_all(admin, [("a", drops)])) == "400 bad_request nodes[0].mappings[1].circuit"
+
+    // This node is in the path, so no field is to blame.
+    expect push(admin, "zz", []).body
+      == `{"error":"not_found","message":"the ring has no such node"}`
+  })
+}
+
+test "a push of the largest ring and one more node says which is too many" {
+  with_server(() => {
+    (admin, names) = (log_in("root"), List.filled_by(256, at => "n{at}"))
+    expect admin.post("/rings", ring_json("metro", names, 1)).status() == 201
+    maps = names.map(name => (name[..], List<Mapping>()))
+    expect blame(push_all(admin, maps + [("zz", [])])) == "404 not_found nodes[256].name"
+    expect blame(push_all(admin, maps + [("n7", [])])) == "400 bad_request nodes[256].name"
+  })
+}
