@@ -2341,3 +2341,56 @@ test "a push of the largest ring and one more node says which is too many" {
     expect blame(push_all(admin, maps + [("n7", [])])) == "400 bad_request nodes[256].name"
   })
 }
+
+// The last of each is refused. Names are drawn from these, so repeats are common too.
+const drawn_nodes: List<Text> = ["a", "b", "c", "zz"]
+const drawn_circuits: List<Text> = ["x", "y", "z", "z\u{85}"]
+
+type DrawnEntries = List<(Few, Few, Few)> where 1 <= it.size <= 4
+type DrawnCircuits = List<Few> where it.size <= 2
+type DrawnMaps = List<(Few, DrawnCircuits)> where it.size <= 4
+
+// `faults` are in the order of the body. The first 400 is to be blamed, or else the first 404.
+fn expect_first_blamed(reply: Reply, faults: [Text], success: Int) {
+  if (faults.first_where(fault => fault.starts_with("400")) else faults.first()) is some(first) {
+    expect blame(reply) == first
+  } else {
+    expect reply.status() == success
+  }
+}
+
+test "an order's refusal names its first fault" (drawn: DrawnEntries) {
+  set_time_limit(120s)
+  var entries = List<Text>(), faults = List<Text>()
+  for at, (circuit, from, skipped) in drawn {
+    to = (from + 1 + skipped % 3) % 4
+    entries.push(entry(drawn_circuits[circuit], drawn_nodes[from], drawn_nodes[to]))
+    if circuit == 3 or drawn[..at].any(earlier => earlier.0 == circuit) {
+      faults.push("400 bad_request circuits[{at}].circuit")
+    }
+
+    if from == 3 { faults.push("404 not_found circuits[{at}].from") }
+    if to == 3 { faults.push("404 not_found circuits[{at}].to") }
+  }
+
+  with_server(() => expect_first_blamed(order(set_up_metro(), entries), faults, 201))
+}
+
+test "a push's refusal names its first fault" (drawn: DrawnMaps) {
+  set_time_limit(120s)
+  var maps = List<(Str, List<Mapping>)>(), faults = List<Text>()
+  for at, (node, circuits) in drawn {
+    drops = List.filled_by(circuits.size, i => drop(drawn_circuits[circuits[i]], :east, i + 1))
+    maps.push((drawn_nodes[node], drops))
+    if node == 3 { faults.push("404 not_found nodes[{at}].name") }
+    if drawn[..at].any(earlier => earlier.0 == node) {
+      faults.push("400 bad_request nodes[{at}].name")
+    }
+
+    if circuits.find(3) is some(position) {
+      faults.push("400 bad_request nodes[{at}].mappings[{position}].circuit")
+    }
+  }
+
+  with_server(() => expect_first_blamed(push_all(set_up_metro(), maps), faults, 204))
+}
