@@ -67,6 +67,9 @@
   `slot_taken`, and `ring_full` comes last.
 - In an order, any `from` or `to` that isn't one of the ring's nodes gets 404, even if no node could
   have that name.
+- Of several faults in a push or an order, `field` names the first value that doesn't fit its type,
+  or else the first repeat or name with U+0080 to U+009F, or else the first unknown node, with `from`
+  before `to`. A `PUT`'s 404 has no `field`, since its node is in the path.
 - A span that `no_room` or `slot_taken` names may have been used by the order's earlier entries.
 - An order that's retried with its `Idempotency-Key` isn't built again. It gets the first reply, or
   409 `already_done` if that was over 1 MiB.

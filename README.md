@@ -104,6 +104,10 @@ A push gets 204, 412 if it's stale, or 409 with the first fault that was found. 
 `no_such_slot`. `at` has the node and the mapping, and `other` has the one that it clashes with, if
 there is one.
 
+A push's or an order's 400 for a bad or repeated name, or its 404 for an unknown node in the body,
+gives the first such place in `field` and `message`, such as `circuits[1].to` or
+`nodes[0].mappings[1].circuit`. These count from 0. For a repeat, it's the second use.
+
 An order has 1 to 1,000 entries, and gets 201 with their `traces`. An entry with no `direction` goes
 the shorter way, east on a tie, or the other way if it doesn't fit there. With no `slot`, or a null
 one, it takes the slot that stays free for longest, and changes slots only where that runs out. With
@@ -208,7 +212,7 @@ Only tested:
   ignored, and that a release or a trace goes by the whole of its query.
 - The order of refusals, and the limit on guesses at an admin's password.
 - That data from before nodes had tags still opens, in the built server.
-- That a refusal blames mappings that really have its problem.
+- That a refusal blames mappings that really have its problem, and which place its `field` names.
 - The JSON, CSV and gzip that are sent, and that an export shows one moment. The marks that keep a
   spreadsheet from changing a name are tested as text, and not in a real spreadsheet.
 - That downloads arrive whole over links as slow as 2,400 bit/s.

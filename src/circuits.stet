@@ -22,9 +22,7 @@ pub fn add_routes(edit router: http.Router<Text>) {
 
 const max_entries = 1_000
 
-type Entries = List<Entry>
-  where 1 <= it.size <= max_entries and Set.of(it.map(entry => entry.circuit[..])).size == it.size,
-    "must be 1 to 1,000 circuits with different names"
+type Entries = List<Entry> where 1 <= it.size <= max_entries, "must be 1 to 1,000 circuits"
 
 data Order is Json { circuits: Entries }
 data Built is Json { traces: List<Trace> }
@@ -40,7 +38,7 @@ data Refusal is Json {
 
 // The slots are chosen inside the change, so two orders can't each take the same one.
 fn place_order(user: OnRing, request: Request, order: Order) -> Response {
-  for entry in order.circuits { maps.check_new_name(entry.circuit) }
+  check_names(order.circuits)
   basis = maps.export_basis(request)
   database.write(request, user.caller, (state, tx) => {
     traces = state.order(user.ring, order.circuits, tx.new_id(), basis) catch failure {
@@ -53,6 +51,15 @@ fn place_order(user: OnRing, request: Request, order: Order) -> Response {
 
     http.json_of(201, Built { traces })
   })
+}
+
+fn check_names(entries: [Entry]) {
+  var names = Set<Str>()
+  for at, entry in entries {
+    field = "circuits[{at}].circuit"
+    if not maps.is_fit_name(entry.circuit) { fail maps.unfit_name(field) }
+    if not names.add(entry.circuit) { fail maps.repeated_name(field) }
+  }
 }
 
 fn refusal(why: Unbuilt) -> Refusal {

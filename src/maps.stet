@@ -6,7 +6,7 @@ import server/verbs { Verbs }
 import ./access { OnRing }
 import ./layout { Name }
 import ./ring { Mapping, Node, Placed }
-import ./state { Basis, database, stored_size }
+import ./state { Basis, UnknownNode, database, no_such_node, stored_size }
 import ./tags
 import ./wiring { Fault, Problem }
 
@@ -26,10 +26,7 @@ pub fn add_routes(edit router: http.Router<Text>) {
 
 data OneMap is Json { mappings: Frozen<List<Mapping>> }
 
-type DistinctNodes = List<Node>
-  where Set.of(it.map(node => node.name[..])).size == it.size, "can't name a node twice"
-
-data SeveralMaps is Json { nodes: DistinctNodes }
+data SeveralMaps is Json { nodes: List<Node> }
 
 // The usual shape of an error, with the mappings that are to blame.
 data Refusal is Json { error: Problem, message: Text, at: Placed, other: Placed? }
@@ -37,8 +34,7 @@ data Refusal is Json { error: Problem, message: Text, at: Placed, other: Placed?
 fn show(user: OnRing, request: Request, node: Str) -> Response {
   (version, map) = database.read(request, state => {
     nodes = state.ring(user.ring).nodes
-    found = nodes.first_where(each => each.name == node)
-      else fail error.not_found("the ring has no such node")
+    found = nodes.first_where(each => each.name == node) else fail no_such_node()
     (tags.of_map(user.ring, found), OneMap { mappings: found.mappings })
   })
 
@@ -48,6 +44,7 @@ fn show(user: OnRing, request: Request, node: Str) -> Response {
 }
 
 fn push_one(user: OnRing, request: Request, node: Name, map: OneMap) -> Response {
+  check_circuit_names(map.mappings, "mappings")
   pushed = Node { name: node, mappings: map.mappings }
   basis: Basis = if required_tag(request) is some(etag) { :map(node, etag) } else { :anything }
   accepted = http.empty(204).header("etag", tags.of_map(user.ring, pushed).etag())
@@ -55,6 +52,12 @@ fn push_one(user: OnRing, request: Request, node: Name, map: OneMap) -> Response
 }
 
 fn push_several(user: OnRing, request: Request, maps: SeveralMaps) -> Response {
+  var names = Set<Str>()
+  for at, node in maps.nodes {
+    if not names.add(node.name) { fail repeated_name("nodes[{at}].name") }
+    check_circuit_names(node.mappings, "nodes[{at}].mappings")
+  }
+
   push(user, request, maps.nodes, export_basis(request), accepted: http.empty(204))
 }
 
@@ -76,9 +79,22 @@ fn required_tag(request: Request) -> Text? {
 
 // A Circuit only rules out ASCII's control characters. It can't be narrowed, since a name that's
 // already stored has to stay readable.
-pub fn check_new_name(circuit: Str) {
-  if not circuit.is_ascii() and circuit.chars.any(char => char is '\u{80}'..='\u{9f}') {
-    fail error.bad_request("a circuit's name can't have control characters")
+pub fn is_fit_name(circuit: Str) -> Bool {
+  circuit.is_ascii() or not circuit.chars.any(char => char is '\u{80}'..='\u{9f}')
+}
+
+pub fn unfit_name(field: Str) -> error.Error {
+  error.with_field(error.bad_request("can't have control characters"), field)
+}
+
+pub fn repeated_name(field: Str) -> error.Error {
+  error.with_field(error.bad_request("repeats an earlier name"), field)
+}
+
+// `field` is where the body has these mappings.
+fn check_circuit_names(mappings: [Mapping], field: Str) {
+  if mappings.find_where(mapping => not is_fit_name(mapping.circuit)) is some(at) {
+    fail unfit_name("{field}[{at}].circuit")
   }
 }
 
@@ -90,21 +106,17 @@ fn push(
   basis: Basis,
   accepted: Response,
 ) -> Response {
-  for node in nodes {
-    for mapping in node.mappings { check_new_name(mapping.circuit) }
-  }
-
   size = nodes.sum(stored_size)
   database.write(request, user.caller, (state, tx) => {
     version = tx.new_id()
-    state.push(user.ring, nodes, version, basis) catch Fault(fault) {
-      Fault { problem, at, other } = fault
-      return http.json(409, json.encode(Refusal {
-        error: problem,
-        message: problem.message,
-        at,
-        other,
-      }))
+    state.push(user.ring, nodes, version, basis) catch failure {
+      match failure {
+        Fault(fault) => return http.json(409, json.encode(refusal(fault)))
+        // A PUT has its node in the path, and not in a field.
+        UnknownNode(_) if request.method == "PUT" => fail no_such_node()
+        UnknownNode(node) => fail error.with_field(no_such_node(), "nodes[{node.at}].name")
+        error.Error(other) => fail other
+      }
     }
 
     // A push that changed nothing stores nothing.
@@ -114,4 +126,9 @@ fn push(
 
     accepted
   })
+}
+
+fn refusal(fault: Fault) -> Refusal {
+  Fault { problem, at, other } = fault
+  Refusal { error: problem, message: problem.message, at, other }
 }

@@ -166,6 +166,11 @@ fn State.check_basis(self, name: Str, basis: Basis) {
   }
 }
 
+// The first of a push's nodes that the ring doesn't have.
+pub data UnknownNode { at: Size }
+
+pub fn no_such_node() -> error.Error { error.not_found("the ring has no such node") }
+
 // Replaces the maps of `nodes`, all or none. Fails with a wiring.Fault if they don't fit.
 pub fn State.push(edit self, name: Str, nodes: [Node], version: Str, basis: Basis) {
   claim succeeds
@@ -204,7 +209,7 @@ pub fn State.push(edit self, name: Str, nodes: [Node], version: Str, basis: Basi
 
     invariant every i in 0..done { layout.nodes.has(nodes[i].name) }
 
-    if not layout.nodes.has(node.name) { fail error.not_found("the ring has no such node") }
+    if not layout.nodes.has(node.name) { fail UnknownNode { at: done } }
     draft.maps.put((name, node.name), NodeMap { mappings: node.mappings })
   }
 
@@ -250,8 +255,12 @@ pub fn State.order(
   claim if succeeds { (old self).still_has(name, basis) } else { identical(self, old self) }
 
   ring = @ring(name)
-  if entries.any(entry => ring.position(entry.from) is none or ring.position(entry.to) is none) {
-    fail error.not_found("the ring has no such node")
+  for at, entry in entries {
+    for (end, node) in [("from", entry.from[..]), ("to", entry.to[..])] {
+      if ring.position(node) is none {
+        fail error.with_field(no_such_node(), "circuits[{at}].{end}")
+      }
+    }
   }
 
   // A stale order is told so, and not that it doesn't fit a ring that its sender hasn't seen.
@@ -305,7 +314,7 @@ fn State.push_changes(edit self, name: Str, after: Ring, version: Str, basis: Ba
     cases after.nodes[at] == @stored_node(name, after.nodes[at].name)
   }
 
-  @push(name, changed, version, basis)
+  @push(name, changed, version, basis) catch UnknownNode(_) { panic("they're the ring's nodes") }
 }
 
 pub State is saved_state.Stored {
