@@ -4,8 +4,8 @@ import gzip, json, os, random, subprocess, time, urllib.error, urllib.request
 token = None
 
 
-def start():
-    settings = dict(os.environ, ADMIN_NAME="root", ADMIN_PASSWORD="a long password")
+def start(**more_settings):
+    settings = dict(os.environ, ADMIN_NAME="root", ADMIN_PASSWORD="a long password", **more_settings)
     server = subprocess.Popen([os.environ["PROGRAM"]], env=settings, stdout=subprocess.PIPE)
     assert server.stdout.readline().startswith(b"ready")
     return server
@@ -29,7 +29,7 @@ def call_for_tag(method, path, status, body=None, headers={}):
     headers = {"accept-encoding": "gzip", "content-type": "application/json", **headers}
     if token:
         headers["authorization"] = f"Bearer {token}"
-    data = None if body is None else encode(body)
+    data = body if body is None or isinstance(body, bytes) else encode(body)
     request = urllib.request.Request(os.environ["URL"] + path, data, headers, method=method)
     began = time.monotonic()
     try:

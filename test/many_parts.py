@@ -1,0 +1,25 @@
+#!/usr/bin/env python3
+"""Checks that a body of millions of small parts is refused, and doesn't use up a server's 1 GB."""
+from harness import call, call_for_tag, log_in, start
+
+RING = "/rings/metro"
+
+
+def expect_refusal(method, path, status, around, part, count):
+    """Sends `count` parts in place of the @ in `around`, each with its number in place of any #."""
+    body = around.replace("@", ",".join(part.replace("#", f"{number:x}") for number in range(count)))
+    _, tag = call_for_tag("GET", f"{RING}/export", 200)
+    call(method, f"{RING}/{path}", status, body.encode())
+    call("GET", f"{RING}/export", 304, headers={"if-none-match": tag})
+
+
+server = start(STET_MEMORY="1G")
+try:
+    log_in()
+    call("POST", "/rings", 201, {"name": "metro", "nodes": ["a", "b"], "slots": 8})
+    expect_refusal("PATCH", "nodes", 400, '{"nodes":[@]}', '{"name":"#","mappings":[]}', 4_000_000)
+
+    server.terminate()
+    assert server.wait(30) == 0
+finally:
+    server.kill()
