@@ -19,6 +19,16 @@ try:
     call("POST", "/rings", 201, {"name": "metro", "nodes": ["a", "b"], "slots": 8})
     expect_refusal("PATCH", "nodes", 400, '{"nodes":[@]}', '{"name":"#","mappings":[]}', 4_000_000)
 
+    # Each list that a large body can have, with about as many of its smallest items as fit in 128 MiB.
+    add = '{"kind":"add","circuit":"x","direction":"east","out_slot":1}'
+    expect_refusal("POST", "circuits", 400, '{"circuits":[@]}', '{"circuit":"#","from":"","to":"a"}', 3_300_000)
+    expect_refusal("PUT", "nodes/a", 409, '{"mappings":[@]}', add, 2_200_000)
+    expect_refusal("PATCH", "nodes", 409, '{"nodes":[{"name":"a","mappings":[@]}]}', add, 2_200_000)
+    expect_refusal("PATCH", "nodes", 400, '{"nodes":[@]}', '{"name":"a","mappings":[]}', 4_900_000)
+    for adds, nodes, status in [(1, 1_400_000, 400), (21, 100_000, 404)]:
+        node = '{"name":"#","mappings":[' + ",".join([add] * adds) + "]}"
+        expect_refusal("PATCH", "nodes", status, '{"nodes":[@]}', node, nodes)
+
     server.terminate()
     assert server.wait(30) == 0
 finally:
