@@ -82,6 +82,7 @@
 - A ring's nodes and slots can't be changed. To do that, export it, and push the maps to a new ring.
 - A ring has 2 to 256 nodes, up to 65,535 slots and up to 1,000,000 mappings (409 `ring_full`). A
   push may be 128 MiB, and may store 64 MiB (413). An order or a release may rewrite the whole ring.
+- A `PATCH` that names over 100,000 nodes gets 400 for `nodes` as a whole.
 - An export that's too large for one push goes back in parts, each circuit from its drop back.
 - A ring's or a node's name is 1 to 64 letters, digits, dots, dashes or underscores, and begins with
   a letter or digit. A circuit's is 1 to 100 bytes, with no control characters. Case matters.

@@ -220,7 +220,8 @@ Only tested:
   any reply what a ring holds, or that it exists. Timing isn't tested.
 - That pushes, orders and releases stay whole through races, crashes and disk faults, and an accepted
   one is kept.
-- That a push that's too large gets 413 and changes nothing, in the built server.
+- That a push that's too large gets 413 and changes nothing, in the built server, and that one of
+  millions of nodes or mappings is refused within 1 GB of memory.
 - Rings of a million mappings, in the built server. Each push checks its whole ring while other
   writes wait, which took about 0.25 s at 400,000 mappings and 0.5 to 1 s at a million. A push that
   has waited 30 s for its turn gets 503, and has to be sent again. An export of a million took about

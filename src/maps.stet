@@ -26,7 +26,11 @@ pub fn add_routes(edit router: http.Router<Text>) {
 
 data OneMap is Json { mappings: Frozen<List<Mapping>> }
 
-data SeveralMaps is Json { nodes: List<Node> }
+// Reading stops at this limit, since a node takes several times its JSON's size in memory. It's far
+// more than a ring has, so that a push with some nodes too many is still told which they are.
+type PushedNodes = List<Node> where it.size <= 100_000, "names more nodes than any ring has"
+
+data SeveralMaps is Json { nodes: PushedNodes }
 
 // The usual shape of an error, with the mappings that are to blame.
 data Refusal is Json { error: Problem, message: Text, at: Placed, other: Placed? }
