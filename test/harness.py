@@ -28,7 +28,7 @@ def call_for_tag(method, path, status, body=None, headers={}):
     """Returns the reply's body and its ETag."""
     headers = {"accept-encoding": "gzip", "content-type": "application/json", **headers}
     if token:
-        headers["authorization"] = f"Bearer {token}"
+        headers.setdefault("authorization", f"Bearer {token}")
     data = body if body is None or isinstance(body, bytes) else encode(body)
     request = urllib.request.Request(os.environ["URL"] + path, data, headers, method=method)
     began = time.monotonic()
@@ -42,6 +42,23 @@ def call_for_tag(method, path, status, body=None, headers={}):
     if len(received) > 100_000:
         assert reply.headers["content-encoding"] == "gzip"
     return gzip.decompress(received) if reply.headers["content-encoding"] else received, reply.headers["etag"]
+
+
+def entry(circuit, start, end):
+    return {"circuit": circuit, "from": f"n{start}", "to": f"n{end}", "direction": "east"}
+
+
+def order_ring(ring, node_count, circuits=0, spans=1, name_size=100):
+    """Creates a ring, and orders its circuits, from each node in turn."""
+    call("POST", "/rings", 201, {"name": ring, "nodes": [f"n{at}" for at in range(node_count)], "slots": 65_535})
+    entries = [entry(f"{i}".rjust(name_size, "x"), i % node_count, (i + spans) % node_count) for i in range(circuits)]
+    for first in range(0, circuits, 1_000):
+        call("POST", f"/rings/{ring}/circuits", 201, {"circuits": entries[first : first + 1_000]})
+
+
+def order_through_all(ring, node_count, circuit):
+    """Orders one circuit, which gives every node a new map."""
+    call("POST", f"/rings/{ring}/circuits", 201, {"circuits": [entry(circuit, 0, node_count - 1)]})
 
 
 def lay(node_count, slots, spans, circuits, name_size):
