@@ -25,7 +25,12 @@ import ./traces
 // library's other ways.
 claim never uses members.add_account except [people.add, members.add_admin_from_env]
 
+// No route may be stopped for CPU time within a minute, which is the longest that a write may wait.
+claim before http.serve(config: given) { given.cpu >= 60s }
+
 fn add_routes(edit router: http.Router<Text>) {
+  claim before http.Router.with(_, options, _) { options.cpu is none }
+
   accounts.add_routes(edit router)
   people.add_routes(edit router)
   rings.add_routes(edit router)

@@ -19,6 +19,30 @@ def expect_ended(keys):
         call("GET", "/rings/small/export", 401, headers=bearer(key["key"]))
 
 
+def use_every_route(name):
+    person = {"name": name, "password": PASSWORD}
+    added = json.loads(call("POST", "/people", 201, dict(person, role="engineer", admin_password=PASSWORD)))
+    session = json.loads(call("POST", "/login", 200, person))
+    change = {"old_password": PASSWORD, "new_password": "another long password"}
+    session = json.loads(call("POST", "/me/password", 200, change, bearer(session["token"])))
+    call("POST", "/logout", 204, headers=bearer(session["token"]))
+    call("DELETE", f"/people/{added['id']}", 204)
+    for path in ["/healthz", "/people", "/rings"]:
+        call("GET", path, 200)
+
+    ring = f"/rings/{name}"
+    order_ring(name, node_count=2)
+    order_through_all(name, 2, "x")
+    for path in "nodes/n0 keys export export.csv circuits circuits.csv spans spans.csv trace trace.csv".split():
+        call("GET", f"{ring}/{path}?circuit=x", 200)
+    call("DELETE", f"{ring}/keys/{make_key(name)['id']}", 204)
+    call("PUT", f"{ring}/nodes/n0", 204, {"mappings": []})
+    drop = {"kind": "drop", "circuit": "y", "direction": "east", "in_slot": 1}
+    call("PATCH", f"{ring}/nodes", 204, {"nodes": [{"name": "n1", "mappings": [drop]}]})
+    call("DELETE", f"{ring}/circuits?circuit=y", 204)
+    call("DELETE", ring, 204)
+
+
 server = start()
 try:
     log_in()
@@ -32,8 +56,8 @@ try:
     expect_ended(keys)
 
     # Each write takes the rewrite a step on. Its costly steps come last, when it copies those orders.
-    for _ in range(60):
-        log_in()
+    for number in range(6):
+        use_every_route(f"name{number}")
 
     server.kill()
     server.wait()
