@@ -27,6 +27,7 @@
 14. An order in which no entry has a `slot` gets the same answer as before entries could have one.
 15. No push, order, release or ring's deletion goes ahead with its `If-Match` or `If-None-Match`
     ignored.
+16. A small request never gets 500 because another ring is large.
 
 ## Other rules
 - A node may *expect* a slot that nobody sends, but may never *send* on one that its neighbour doesn't

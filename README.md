@@ -215,6 +215,8 @@ Only tested:
 - That a refusal blames mappings that really have its problem, and which place its `field` names.
 - The JSON, CSV and gzip that are sent, and that an export shows one moment. The marks that keep a
   spreadsheet from changing a name are tested as text, and not in a real spreadsheet.
+- That small requests get their usual answers between orders on a large ring, in the built server.
+  It's proved only that every route may use a minute of CPU time.
 - That downloads arrive whole over links as slow as 2,400 bit/s.
 - Who may call each route, when a key ends, and that a guest or another ring's key can't tell from
   any reply what a ring holds, or that it exists. Timing isn't tested.

@@ -9,7 +9,7 @@ import ./ring { Ring }
 import ./spreadsheet
 
 // A list goes through the whole ring, and may sort a million names, before it sends anything.
-const whole_ring = http.Options { memory: 1 << 30, cpu: 10s }
+const whole_ring = http.Options { memory: 1 << 30 }
 
 pub fn add_routes(edit router: http.Router<Text>) {
   router.with(whole_ring, group => {

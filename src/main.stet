@@ -56,6 +56,9 @@ fn main() {
   port = settings.port("PORT") else 8080
   http_config = http.Config {
     max_body: 65_536,
+    // The store has each write, however small, do a share of rewriting its log. After orders on a
+    // large ring, a share can take seconds.
+    cpu: 60s,
     // A reader's progress may only show every 256 KB, which takes almost this long at 2,400 bit/s.
     write_timeout: 15m,
     staff_role: Role.admin.rank,

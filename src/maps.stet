@@ -11,7 +11,7 @@ import ./tags
 import ./wiring { Fault, Problem }
 
 // One push may load a whole ring.
-pub const large_push = http.Options { max_body: 128 << 20, memory: 1 << 30, cpu: 5s }
+pub const large_push = http.Options { max_body: 128 << 20, memory: 1 << 30 }
 
 // The store takes more than this, for the sake of orders and releases.
 const max_stored_by_push = 64 << 20
