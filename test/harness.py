@@ -1,5 +1,5 @@
 """What the scripts share: starting the built server, calling it, and making large rings."""
-import gzip, json, os, random, subprocess, time, urllib.error, urllib.request
+import gzip, http.client, json, os, random, subprocess, time, urllib.error, urllib.request
 
 token = None
 
@@ -42,6 +42,19 @@ def call_for_tag(method, path, status, body=None, headers={}):
     if len(received) > 100_000:
         assert reply.headers["content-encoding"] == "gzip"
     return gzip.decompress(received) if reply.headers["content-encoding"] else received, reply.headers["etag"]
+
+
+def begin_download(path):
+    """Returns the reply with its body unread, as on a very slow link, or None if there's no room for it."""
+    connection = http.client.HTTPConnection("127.0.0.1", int(os.environ["PORT"]), timeout=120)
+    connection.request("GET", path, headers={"authorization": f"Bearer {token}", "connection": "close"})
+    reply = connection.getresponse()
+    print(f"GET {path}: began with {reply.status}")
+    if reply.status == 200:
+        return reply
+    assert reply.status == 503 and int(reply.headers["retry-after"]) > 0, (reply.status, reply.read())
+    reply.close()
+    return None
 
 
 def entry(circuit, start, end):
