@@ -1,17 +1,14 @@
 # Notes
 
 ## Open questions
-- What should an entry get if its `slot` is in use? The ticket doesn't say. It can't have that slot
-  (rule 10) or another (rule 13), and `no_room` would be untrue while a way has room (rule 11). So
-  with no `direction` it tries the other way, and failing that gets a new refusal, 409 `slot_taken`.
-  Is that name right, and may such a circuit go the long way round unasked?
+None.
 
 ## Rules that must always hold
 1. Whatever a node sends lands on a slot where the next node expects that same circuit.
 2. On every span and in each direction, a slot carries at most one circuit.
 3. Every trace starts at one add and ends at exactly one drop, visits no node twice and never loops.
 4. A refused map leaves the stored ring unchanged, and a map that breaks no rule isn't refused,
-   unless its `If-Match` is stale.
+   unless its `If-Match` is stale or it has `If-None-Match`.
 5. An accepted map is never lost, and an export shows the whole ring as it was at one moment.
 6. Nobody reads or changes a ring without an account or that ring's own key.
 7. A push with `If-Match` never replaces a map that differs from the one that its sender read,
@@ -28,6 +25,7 @@
 15. No push, order, release or ring's deletion goes ahead with its `If-Match` or `If-None-Match`
     ignored.
 16. A small request never gets 500 because another ring is large.
+17. Slow downloads don't stop writes, and each that ends normally is whole and of one moment.
 
 ## Other rules
 - A node may *expect* a slot that nobody sends, but may never *send* on one that its neighbour doesn't
@@ -100,7 +98,12 @@
   changes nothing.
 - An export or a list that has begun may go on for up to 30 s after its key or account ends.
 - A download may take any time, on a link of 2,400 bit/s or more. It's cut off after 15 minutes with
-  no progress, or sooner if the server is full or stopping, and then has to be started again.
+  no progress, or sooner if the server is full or stopping or a write needs its memory, and then has
+  to be started again.
+- An export or a list that there's no room for waits about half a second for some, and then gets 503
+  with `Retry-After: 60`. One that's cut off before it has sent anything gets the same.
+- Where memory is short for their rings, lists are counted and writes are made one at a time. One
+  that has waited 30 s for its turn gets 503.
 - Adding a person gets 400 without `admin_password`, and 403 `bad_password` if it's wrong. Wrong
   guesses there and when making a key count towards one limit.
 - An admin may remove anyone but themselves, and that takes no password. To change a role or replace

@@ -69,6 +69,9 @@ If a circuit's slot has been agreed beforehand, give it as `slot`:
     curl $URL/rings/metro/circuits --oauth2-bearer $KEY \
       --json '{"circuits": [{"circuit": "radio", "from": "a", "to": "b", "slot": 5}]}'
 
+If that slot isn't free the short way, the circuit goes the long way round. If you mind which way it
+goes, give `direction` too.
+
 **Ordered mappings are ordinary ones.** A script that pushes an old map without `If-Match` can undo
 an order's add, and gets 204, though the circuit is then down. So have every script send `If-Match`.
 Such a circuit is listed with `spans` 0 and some `unfed`. Release it, and order it again.
@@ -135,6 +138,33 @@ slots that are on a trace, `free` those on which nothing is sent or expected, an
   date or a time. That's for English only, so one that's set to German may still convert `OKT1`.
 - One push may send 128 MiB and store 64 MiB, and gets 413 beyond that. A million mappings with the
   longest names are too many, so such an export goes back in parts, each circuit from its drop back.
+
+## Memory and disk
+
+`STET_MEMORY`, such as `2G`, is the most memory that the server uses. Otherwise it's the container's
+or the machine's. A ring takes about 64 bytes for each mapping, plus its circuit's name, and up to
+four times that while it's changed. Writes are refused once three quarters of memory is in use.
+
+| For a ring of 900,000 mappings with 100-byte names | Allow |
+|-|-|
+| Memory, to keep and change it | 1 GB. The ring itself is 150 MB |
+| Memory, with slow downloads of four of its versions | 2 GB, and 300 MB more for each further version |
+| Disk | 25 GB. Its maps are only 100 MB, but see below |
+
+An order or a release saves the whole map of each node that it touches, and the store only drops old
+maps as further writes come. So on that ring, 25 one-circuit orders through every node took 3.4 GB of
+disk. Over a hundred in a row, it rose to between 12 and 18 GB, and then fell to under 1 GB.
+
+**Downloads give way to writes.** An export or a list keeps its ring as it was until it ends, and
+takes 1 MB besides, plus 32 bytes a row for a list of circuits. Maps that haven't changed are shared.
+- One is begun if **half of memory** would hold all that's stored, the downloads so far, a new copy of
+  each ring whose current version is being sent, and one more of its own ring. Otherwise it gets 503
+  with `Retry-After`. A 304 needs no room.
+- However full the server is, one is also begun if the other downloads keep at most 1/32 of memory,
+  apart from the version that it wants. For a ring smaller than that, only such rings' downloads count.
+- Only if a push, an order or a release might still not fit are downloads cut off: those that keep
+  most, and of them the latest first. The reply then breaks off without its end, so curl reports an
+  error, and it has to be started again.
 
 ## What's proved, and what's tested
 
@@ -218,6 +248,8 @@ Only tested:
 - That small requests get their usual answers between orders on a large ring, in the built server.
   It's proved only that every route may use a minute of CPU time.
 - That downloads arrive whole over links as slow as 2,400 bit/s.
+- That slow downloads don't stop writes, and that each is refused, visibly cut off, or whole and of one
+  moment, in the built server with 400 MB to 2 GB. What a write needs is estimated from measurements.
 - Who may call each route, when a key ends, and that a guest or another ring's key can't tell from
   any reply what a ring holds, or that it exists. Timing isn't tested.
 - That pushes, orders and releases stay whole through races, crashes and disk faults, and an accepted

@@ -7,6 +7,7 @@ import ./access { OnRing }
 import ./maps
 import ./ordering { Entry, Span, Unbuilt }
 import ./ring { Circuit }
+import ./room
 import ./state { database }
 import ./traces { Wanted }
 import ./tracing { Trace }
@@ -40,16 +41,18 @@ data Refusal is Json {
 fn place_order(user: OnRing, request: Request, order: Order) -> Response {
   check_names(order.circuits)
   basis = maps.export_basis(request)
-  database.write(request, user.caller, (state, tx) => {
-    traces = state.order(user.ring, order.circuits, tx.new_id(), basis) catch failure {
-      match failure {
-        Unbuilt(why) => return http.json(409, json.encode(refusal(why)))
-        Fault(_) => panic("new circuits on free slots fit the ring")
-        error.Error(other) => fail other
+  room.for_write(user.ring, :order(order.circuits.size), () => {
+    database.write(request, user.caller, (state, tx) => {
+      traces = state.order(user.ring, order.circuits, tx.new_id(), basis) catch failure {
+        match failure {
+          Unbuilt(why) => return http.json(409, json.encode(refusal(why)))
+          Fault(_) => panic("new circuits on free slots fit the ring")
+          error.Error(other) => fail other
+        }
       }
-    }
 
-    http.json_of(201, Built { traces })
+      http.json_of(201, Built { traces })
+    })
   })
 }
 
@@ -92,11 +95,11 @@ fn refusal(why: Unbuilt) -> Refusal {
 fn release(user: OnRing, request: Request, wanted: Wanted) -> Response {
   circuit = wanted.whole_name(request)
   basis = maps.export_basis(request)
-  database.write(request, user.caller, (state, tx) => {
+  room.for_write(user.ring, :release, () => database.write(request, user.caller, (state, tx) => {
     state.release(user.ring, circuit, tx.new_id(), basis) catch Fault(_) {
       panic("a circuit's mappings only feed its own")
     }
 
     http.empty(204)
-  })
+  }))
 }

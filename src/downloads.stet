@@ -7,6 +7,7 @@ import server/compression
 import server/http { Request, Stream, Version }
 import server/sheets
 import ./ring { Ring }
+import ./room
 import ./spreadsheet
 import ./state { database }
 import ./tags
@@ -16,21 +17,30 @@ pub type Form = json | csv
 pub const rows_per_chunk = 1_000
 
 // A ring as it was at one moment, and its tag then.
-pub data Snapshot { ring: Ring, version: Version }
+pub data Snapshot { ring: Ring, version: Version, download: room.Download }
 
-// Returns none, having replied, if the request's conditions leave nothing to send.
-pub fn begin(edit out: Stream, request: Request, name: Str) -> Snapshot? {
-  // One read, so that the version and all of the maps are from the same moment.
-  (tag, ring) = database.read(request, state => (state.head(name).version, state.ring(name)))
+// Calls `reply`, unless the request's conditions leave nothing to send, or there's no room.
+pub fn with_snapshot(
+  edit out: Stream,
+  request: Request,
+  name: Str,
+  reply: fn(edit Stream, Snapshot) fails error.Error,
+) {
+  room.for_download(id => {
+    // One read, so that the version and all of the maps are from the same moment.
+    snapshot = database.read(request, state => {
+      (tag, ring) = (state.head(name).version, state.ring(name))
+      Snapshot { download: room.Download(id, name, tag, ring), version: tags.of_export(tag), ring }
+    })
 
-  version = tags.of_export(tag)
-  condition = request.check_preconditions(version)
-  if condition is :not_modified | :precondition_failed {
-    out.send(tags.without_body(condition, version))
-    return none
-  }
+    condition = request.check_preconditions(snapshot.version)
+    if condition is :not_modified | :precondition_failed {
+      return out.send(tags.without_body(condition, snapshot.version))
+    }
 
-  Snapshot { ring, version }
+    room.admit(snapshot.download)
+    reply(edit out, snapshot)
+  })
 }
 
 // Sends what `fill` adds. As CSV, it's saved under `file_name`.

@@ -22,10 +22,11 @@ fn as_csv(user: OnRing, edit out: Stream, request: Request) {
 }
 
 fn send(edit out: Stream, request: Request, name: Str, form: Form) {
-  Snapshot { ring, version } = downloads.begin(edit out, request, name) else return
-  downloads.send(edit out, request, version, form, name, add => match form {
-    :json => write_json(name, ring, add)
-    :csv => write_csv(ring, add)
+  downloads.with_snapshot(edit out, request, name, (stream, snapshot) => {
+    downloads.send(edit stream, request, snapshot.version, form, name, add => match form {
+      :json => write_json(name, snapshot.ring, add)
+      :csv => write_csv(snapshot.ring, add)
+    })
   })
 }
 

@@ -26,6 +26,8 @@ pub data SpanRow is Json {
 // a mapping of the circuit at `position`, which is its add if it has one.
 pub type Tally { at: Size, position: Size, spans: Size = 0, mappings: Size = 0 }
 
+pub const bytes_per_tally = 32
+
 // A Tally for each name in the ring, in byte order.
 pub fn circuits(ring: Ring) -> List<Tally> {
   var by_name = Map<Str, Tally>()

@@ -6,6 +6,7 @@ import ./access { OnRing }
 import ./downloads { Form, Snapshot, rows_per_chunk }
 import ./inventory { SpanRow, Tally }
 import ./ring { Ring }
+import ./room
 import ./spreadsheet
 
 // A list goes through the whole ring, and may sort a million names, before it sends anything.
@@ -37,11 +38,14 @@ fn spans_as_csv(user: OnRing, edit out: Stream, request: Request) {
 }
 
 fn send_circuits(edit out: Stream, request: Request, name: Str, form: Form) {
-  Snapshot { ring, version } = downloads.begin(edit out, request, name) else return
-  tallies = request.compute(() => inventory.circuits(ring))
-  downloads.send(edit out, request, version, form, "{name}-circuits", add => match form {
-    :json => write_circuits_json(ring, tallies, add)
-    :csv => write_circuits_csv(ring, tallies, add)
+  downloads.with_snapshot(edit out, request, name, (stream, snapshot) => {
+    Snapshot { ring, version, download } = snapshot
+    tallies = room.for_counting(download, () => request.compute(() => inventory.circuits(ring)))
+    room.admit(download, more_bytes: tallies.size * inventory.bytes_per_tally)
+    downloads.send(edit stream, request, version, form, "{name}-circuits", add => match form {
+      :json => write_circuits_json(ring, tallies, add)
+      :csv => write_circuits_csv(ring, tallies, add)
+    })
   })
 }
 
@@ -82,11 +86,13 @@ fn write_circuits_csv<E>(ring: Ring, tallies: [Tally], add: fn([u8]) fails E) fa
 
 // There are at most 512 spans, so they aren't sent in chunks.
 fn send_spans(edit out: Stream, request: Request, name: Str, form: Form) {
-  Snapshot { ring, version } = downloads.begin(edit out, request, name) else return
-  rows = request.compute(() => inventory.spans(ring))
-  downloads.send(edit out, request, version, form, "{name}-spans", add => match form {
-    :json => add(json.object().put("spans", rows).finish())
-    :csv => write_spans_csv(rows, add)
+  downloads.with_snapshot(edit out, request, name, (stream, snapshot) => {
+    Snapshot { ring, version, download } = snapshot
+    rows = room.for_counting(download, () => request.compute(() => inventory.spans(ring)))
+    downloads.send(edit stream, request, version, form, "{name}-spans", add => match form {
+      :json => add(json.object().put("spans", rows).finish())
+      :csv => write_spans_csv(rows, add)
+    })
   })
 }
 

@@ -1,11 +1,12 @@
 // The routes that push and read nodes' maps.
 import error
 import json { Json }
-import server/http { Request, Response }
+import server/http { Body, Later, Request, Response }
 import server/verbs { Verbs }
 import ./access { OnRing }
 import ./layout { Name }
 import ./ring { Mapping, Node, Placed }
+import ./room
 import ./state { Basis, UnknownNode, database, no_such_node, stored_size }
 import ./tags
 import ./wiring { Fault, Problem }
@@ -47,22 +48,35 @@ fn show(user: OnRing, request: Request, node: Str) -> Response {
   tags.revalidated(http.json_of(200, map)).header("etag", version.etag())
 }
 
-fn push_one(user: OnRing, request: Request, node: Name, map: OneMap) -> Response {
-  check_circuit_names(map.mappings, "mappings")
-  pushed = Node { name: node, mappings: map.mappings }
-  basis: Basis = if required_tag(request) is some(etag) { :map(node, etag) } else { :anything }
-  accepted = http.empty(204).header("etag", tags.of_map(user.ring, pushed).etag())
-  push(user, request, [pushed], basis, accepted)
+// A push's body is only parsed once there's room for it.
+fn push_one(
+  user: OnRing,
+  request: Request,
+  node: Name,
+  body: Body,
+  sent: Later<OneMap>,
+) -> Response {
+  room.for_write(user.ring, :push(body.bytes.size), () => {
+    map = sent.read()
+    check_circuit_names(map.mappings, "mappings")
+    pushed = Node { name: node, mappings: map.mappings }
+    basis: Basis = if required_tag(request) is some(etag) { :map(node, etag) } else { :anything }
+    accepted = http.empty(204).header("etag", tags.of_map(user.ring, pushed).etag())
+    push(user, request, [pushed], basis, accepted)
+  })
 }
 
-fn push_several(user: OnRing, request: Request, maps: SeveralMaps) -> Response {
-  var names = Set<Str>()
-  for at, node in maps.nodes {
-    if not names.add(node.name) { fail repeated_name("nodes[{at}].name") }
-    check_circuit_names(node.mappings, "nodes[{at}].mappings")
-  }
+fn push_several(user: OnRing, request: Request, body: Body, sent: Later<SeveralMaps>) -> Response {
+  room.for_write(user.ring, :push(body.bytes.size), () => {
+    maps = sent.read()
+    var names = Set<Str>()
+    for at, node in maps.nodes {
+      if not names.add(node.name) { fail repeated_name("nodes[{at}].name") }
+      check_circuit_names(node.mappings, "nodes[{at}].mappings")
+    }
 
-  push(user, request, maps.nodes, export_basis(request), accepted: http.empty(204))
+    push(user, request, maps.nodes, export_basis(request), accepted: http.empty(204))
+  })
 }
 
 // What a request that may change any node was made from.

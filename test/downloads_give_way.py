@@ -88,7 +88,7 @@ def downloads_that_share_most_maps():
 
 def every_ring_changes_at_once():
     """These downloads cost little when they begin, so some have to be cut off."""
-    rings = [Ring(f"ring{number}") for number in range(8)]
+    rings = [Ring(f"ring{number}") for number in range(14)]
     for ring in rings:
         ring.begin("export")
         ring.change_two_nodes()
@@ -118,14 +118,41 @@ def long_lists_of_one_moment():
     assert replies and all(reply.read().count(b"unfed") == 250_000 for reply in replies)
 
 
-for scene in [
-    any_download_between_any_writes,
-    downloads_that_share_most_maps,
-    every_ring_changes_at_once,
-    a_large_push_needs_their_room,
-    long_lists_of_one_moment,
+def long_lists_are_counted_during_orders():
+    push_drops("spares", node_count=7, name_size=100)
+    with ThreadPoolExecutor(20) as pool:
+        replies = pool.map(begin_download, ["/rings/spares/circuits"] * 20)
+        for number in range(10):
+            order_through_all("spares", 7, f"extra{number}")
+        for reply in filter(None, replies):
+            reply.close()
+
+
+def a_server_that_is_over_half_full():
+    rings = [Ring(f"ring{number}") for number in range(9)]
+    order_ring("small", node_count=2)
+    for ring in rings:
+        assert ring.begin("export") and ring.begin("export.csv")
+        call("GET", "/rings/small/export", 200)
+        assert all(ring.finish())
+        ring.downloads.clear()
+    for ring in rings:
+        ring.begin("export")
+        ring.order(0)
+    for ring in rings:
+        ring.finish()
+
+
+for scene, memory in [
+    (any_download_between_any_writes, "400M"),
+    (downloads_that_share_most_maps, "400M"),
+    (every_ring_changes_at_once, "800M"),
+    (a_large_push_needs_their_room, "400M"),
+    (long_lists_of_one_moment, "400M"),
+    (long_lists_are_counted_during_orders, "400M"),
+    (a_server_that_is_over_half_full, "400M"),
 ]:
-    server = start(STET_MEMORY="400M", DATA=scene.__name__)
+    server = start(STET_MEMORY=memory, DATA=scene.__name__)
     try:
         log_in()
         scene()
