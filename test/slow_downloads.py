@@ -22,6 +22,7 @@ try:
         order_through_all("small", 2, f"more{number}")
         call("GET", "/rings/small/export", 200)
     call("DELETE", "/rings/metro/circuits?circuit=more0", 204)
+    call("GET", EXPORT, 304, headers={"if-none-match": "*"})
 
     # Refusing the later ones was enough, so none of the others is cut off.
     assert all(downloads[:3]) and not all(downloads)
