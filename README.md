@@ -147,7 +147,7 @@ four times that while it's changed. Writes are refused once three quarters of me
 
 | For a ring of 900,000 mappings with 100-byte names | Allow |
 |-|-|
-| Memory, to keep and change it | 1 GB. The ring itself is 150 MB |
+| Memory, to keep and change it | 1 GB. The ring itself is 150 MB. Two orders in a row may then cut off a download |
 | Memory, with slow downloads of four of its versions | 2 GB, and 300 MB more for each further version |
 | Disk | 25 GB. Its maps are only 100 MB, but see below |
 
@@ -216,8 +216,8 @@ Proved of access (src/access.stet, src/people.stet):
 Where the proofs stop:
 - They take Stet's libraries on trust, including the store's tables and who is signed in.
 - They don't cover reading a request, such as its `slot` or its `If-Match`, or writing the reply.
-- A request that breaks none of these rules can still be refused for its size, for a name, or because
-  the server is out of time or room.
+- A request that breaks none of these rules can still be refused for its size, a name, its query or
+  an `If-None-Match`, or because the server is out of time or room.
 - They compare tags, and don't say how one is made. A node's is 128 bits of its map's SHA-256, and an
   export's is an id that's new with each change.
 - Soundness is proved from an empty server on. Stored rings aren't checked again at startup.
