@@ -12,20 +12,19 @@ import ./layout { Name }
 import ./model
 import ./ring { Direction, Mapping }
 import ./samples { Few, Run, add, drop, lay, through }
-import ./tracing { Trace }
+import ./scenes/calls {
+  a_to_c, built, cells, entry, if_match, is_stale, list_paths, map_of, maps_of, order, order_of,
+  push, push_all, push_drop, release, request_key, revalidate, ring_json, stored_maps, tag_of,
+}
+import ./scenes/setup {
+  hire, log_in, metro, new_script, node_names, set_up_large_metro, set_up_metro, set_up_small_metro,
+}
 
 with scenarios
 
-fn with_server(scenario: fn()) {
+pub fn with_server(scenario: fn()) {
   scenarios.run(main, settings: ["ADMIN_NAME=root", "ADMIN_PASSWORD=root password"], scenario)
 }
-
-fn log_in(name: Str) -> TestClient {
-  as_user(name)
-    .with_login(anonymous().post("/login", "name={name}&password={name}+password", :form))
-}
-
-const metro = `{"name":"metro","nodes":["a","b","c","d"],"slots":63}`
 
 test "a ring is created once, and survives a crash" {
   with_server(() => {
@@ -53,10 +52,6 @@ test "a ring needs a plain name, two different nodes and a slot" {
 
     expect log_in("root").post("/rings", body).status() == 400
   })
-}
-
-fn ring_json(name: Str, nodes: List<Text>, slots: Int) -> Text {
-  json.object().put("name", name).put("nodes", nodes).put("slots", slots).finish()
 }
 
 test "a ring has 2 to 256 nodes, and 1 to 65,535 slots" {
@@ -94,44 +89,6 @@ test "a ring's or a node's name is 1 to 64 plain characters, and case matters" {
 
     expect admin.get("/rings").int_at("rings.size") == 5
   })
-}
-
-// Creates the ring "metro", and returns the admin.
-fn set_up_metro() -> TestClient {
-  admin = log_in("root")
-  expect admin.post("/rings", metro).status() == 201
-  admin
-}
-
-fn map_of(mappings: List<Mapping>) -> Text { json.object().put("mappings", mappings).finish() }
-
-fn push(client: TestClient, node: Str, mappings: List<Mapping>) -> Reply {
-  client.put("/rings/metro/nodes/{node}", map_of(mappings))
-}
-
-fn maps_of(maps: [(Str, List<Mapping>)]) -> Text {
-  nodes = maps.map(((name, mappings)) => {
-    json.object().put("name", name).put("mappings", mappings).finish()
-  })
-
-  `{"nodes":[` + nodes.join(",") + "]}"
-}
-
-fn push_all(client: TestClient, maps: [(Str, List<Mapping>)]) -> Reply {
-  client.patch("/rings/metro/nodes", maps_of(maps))
-}
-
-fn stored_maps(client: TestClient) -> List<Text> {
-  ["a", "b", "c", "d"].map(node => client.get("/rings/metro/nodes/{node}").body)
-}
-
-// The maps for a circuit that goes east from a to c, and leaves b on `slot`.
-fn a_to_c(circuit: Str, slot: Int) -> List<(Str, List<Mapping>)> {
-  [
-    ("a", [add(circuit, :east, 1)]),
-    ("b", [through(circuit, :east, 1, slot)]),
-    ("c", [drop(circuit, :east, slot)]),
-  ]
 }
 
 test "a circuit is built from its drop, and taken down from its add" {
@@ -199,12 +156,6 @@ test "a malformed mapping is refused" {
     // A script that sends an empty object mustn't wipe the node.
     expect admin.put("/rings/metro/nodes/a", "\{}").status() == 400
   })
-}
-
-// Has node a drop `circuit`, which needn't be a valid name.
-fn push_drop(client: TestClient, circuit: Str, slot: Int) -> Reply {
-  mapping = map_of([drop("?", :east, 1)]).replace(":1", ":{slot}")
-  client.put("/rings/metro/nodes/a", mapping.replace(`"?"`, json.quote(circuit)))
 }
 
 test "a circuit's name is 1 to 100 bytes, with no control characters" {
@@ -393,11 +344,6 @@ test "a spreadsheet doesn't convert a node's name in any column, and JSON has it
   })
 }
 
-// The rows below the heading, as a reader sees them once any quotes are gone.
-fn cells(client: TestClient, path: Str) -> List<Text> {
-  csv.rows(client.get("/rings/metro/{path}").body, ',')[1..].map(row => row.join("|"))
-}
-
 test "exports and long traces are compressed for a client that asks" {
   with_server(() => {
     admin = log_in("root")
@@ -547,8 +493,6 @@ type Action =
   | crash
 
 type Actions = List<(RingName, Action)> where it.size <= 12
-
-const node_names: List<Text> = ["a", "b", "c", "d"]
 
 // Takes `action` on the server, and on `maps` if the model allows it. Returns whether that
 // changed a map, or made a new ring.
@@ -724,17 +668,6 @@ test "the server agrees with the model, through pushes, orders, releases, deleti
   })
 }
 
-// Returns the new person, signed in, and their id.
-fn hire(admin: TestClient, name: Str, role: Str) -> (TestClient, Text) {
-  person = json.object()
-    .put("name", name)
-    .put("password", "{name} password")
-    .put("role", role)
-    .put("admin_password", "{admin.name} password")
-  id = admin.post("/people", person.finish()).text_at("id")
-  (log_in(name), id)
-}
-
 test "engineers push maps, planners also set up rings, and admins also manage people" {
   with_server(() => {
     admin = log_in("root")
@@ -799,19 +732,6 @@ test "a new password needs the old one, and ends the old session" {
     renewed = as_user("eve").with_login(eve.post("/me/password", change))
     expect renewed.get("/rings").status() == 200 and eve.get("/rings").status() == 401
   })
-}
-
-fn request_key(planner: TestClient, ring: Str) -> Reply {
-  planner.post(
-    "/rings/{ring}/keys",
-    `{"label":"script","password":"` + planner.name + ` password"}`,
-  )
-}
-
-// Returns a script that has a new key, and the key's id.
-fn new_script(planner: TestClient, ring: Str) -> (TestClient, Text) {
-  made = request_key(planner, ring)
-  (as_user("script").with_login(made, token_at: "key"), made.text_at("id"))
 }
 
 test "a key reads and pushes to its own ring, and does nothing else" {
@@ -1097,15 +1017,6 @@ fn download(client: TestClient, path: Str, pause: Duration) -> Text {
   text.cut_text("\r\n\r\n").1 else ""
 }
 
-// Fills node a of "metro" with several bufferfuls of mappings, and returns the admin.
-fn set_up_large_metro() -> TestClient {
-  admin = log_in("root")
-  expect admin.post("/rings", ring_json("metro", ["a", "b"], 3_000)).status() == 201
-  drops = List.filled_by(3_000, at => drop(at.zero_pad(100), :east, at + 1))
-  expect push(admin, "a", drops).status() == 204
-  admin
-}
-
 test "an export arrives whole over a 9,600 bit/s link" {
   with_server(() => {
     (admin, path) = (set_up_large_metro(), "/rings/metro/export")
@@ -1260,19 +1171,6 @@ test "a name that a spreadsheet shows unchanged has no mark" {
 
   with_server(() => expect_in_sheets(node, circuit, mark: ""))
 }
-
-fn tag_of(client: TestClient, path: Str) -> Text {
-  client.get("/rings/metro/{path}").header("etag")
-}
-
-fn if_match(client: TestClient, tag: Str) -> TestClient { client.with_header("if-match", tag) }
-
-// The status of a read by someone who holds a copy that came with `tag`.
-fn revalidate(client: TestClient, path: Str, tag: Str) -> Int {
-  client.with_header("if-none-match", tag).get("/rings/metro/{path}").status()
-}
-
-fn is_stale(reply: Reply) -> Bool { reply.status() == 412 and reply.text_at("error") == "stale" }
 
 fn both_adds() -> List<Mapping> { [add("bank-1", :east, 1), add("shop-2", :east, 2)] }
 fn both_drops() -> List<Mapping> { [drop("bank-1", :east, 1), drop("shop-2", :east, 2)] }
@@ -1616,10 +1514,6 @@ test "a request to add a person that's still arriving when its password ends add
   })
 }
 
-fn release(client: TestClient, circuit: Str) -> Reply {
-  client.delete("/rings/metro/circuits?circuit={circuit.percent_encode()}")
-}
-
 test "a release removes a circuit's mappings, fed or not, and the rest keep their order" {
   with_server(() => {
     (admin, name) = (set_up_metro(), "101/T1 Köln")
@@ -1660,42 +1554,6 @@ test "a release gets 400, 401, 403 or 404 before 412, and changes nothing if it'
     expect release(if_match(admin, each(tag[..], "*")), "x").status() == 204
     expect release(admin, "x").status() == 404
   })
-}
-
-// An entry of an order, whose parts needn't be valid.
-fn entry(
-  circuit: Str,
-  from: Str,
-  to: Str,
-  direction: Direction? = none,
-  slot: Int? = none,
-) -> Text {
-  var fields = json.object().put("circuit", circuit).put("from", from).put("to", to)
-  if direction is some(way) { fields = fields.put("direction", way.name) }
-  if slot is some(number) { fields = fields.put("slot", number) }
-  fields.finish()
-}
-
-fn order_of(entries: [Text]) -> Text { `{"circuits":[` + entries.join(",") + "]}" }
-
-fn order(client: TestClient, entries: [Text]) -> Reply {
-  client.post("/rings/metro/circuits", order_of(entries))
-}
-
-// The direction and slots of each circuit that an order built, as in "east 2 2, west 1".
-fn built(reply: Reply) -> Text {
-  expect reply.status() == 201
-  json.decode<List<Trace>>(reply.json_at("traces"))
-    .map(trace => "{trace.direction.name} {trace.hops.map(hop => "{hop.slot}").join(" ")}")
-    .join(", ")
-}
-
-// The ticket's ring of 3 slots, in which b drops spare from slot 1. Returns the admin.
-fn set_up_small_metro() -> TestClient {
-  admin = log_in("root")
-  expect admin.post("/rings", ring_json("metro", node_names, 3)).status() == 201
-  expect push(admin, "b", [drop("spare", :east, 1)]).status() == 204
-  admin
 }
 
 fn order_first_circuits(admin: TestClient) {
@@ -1847,8 +1705,6 @@ test "twenty orders at once share out ten slots, and none is given twice" {
     }
   })
 }
-
-const list_paths: List<Text> = ["circuits", "circuits.csv", "spans", "spans.csv"]
 
 test "the lists show which circuits are half built, and which spans are filling up" {
   with_server(() => {
