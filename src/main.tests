@@ -13,11 +13,13 @@ import ./model
 import ./ring { Direction, Mapping }
 import ./samples { Few, Run, add, drop, lay, through }
 import ./scenes/calls {
-  a_to_c, built, cells, entry, if_match, is_stale, list_paths, map_of, maps_of, order, order_of,
-  push, push_all, push_drop, release, request_key, revalidate, ring_json, stored_maps, tag_of,
+  a_to_c, built, cells, entry, if_match, if_none_match, is_stale, list_paths, map_of, maps_of,
+  order, order_of, push, push_all, push_drop, release, request_key, revalidate, ring_json,
+  stored_mappings, stored_maps, tag_of,
 }
 import ./scenes/setup {
-  hire, log_in, metro, new_script, node_names, set_up_large_metro, set_up_metro, set_up_small_metro,
+  create_ring, hire, log_in, metro, new_script, node_names, set_up_large_metro, set_up_metro,
+  set_up_small_metro,
 }
 
 with scenarios
@@ -192,8 +194,7 @@ test "circuits whose names differ only in case are different circuits" {
 
 test "the last slot of the largest span can be used" {
   with_server(() => {
-    admin = log_in("root")
-    expect admin.post("/rings", ring_json("metro", ["a", "b"], 65_535)).status() == 201
+    admin = set_up_metro(["a", "b"], slots: 65_535)
     expect push_drop(admin, "x", 65_536).status() == 400
     expect push_drop(admin, "x", 65_535).status() == 204
     expect push(admin, "b", [add("x", :east, 65_535)]).status() == 204
@@ -321,8 +322,7 @@ test "a westward circuit's CSV names the right neighbours, past the end of the l
 
 test "a spreadsheet doesn't convert a node's name in any column, and JSON has it exactly" {
   with_server(() => {
-    admin = log_in("root")
-    expect admin.post("/rings", ring_json("metro", ["007", "1E5", "3-4"], 63)).status() == 201
+    admin = set_up_metro(["007", "1E5", "3-4"])
     maps: List<(Str, List<Mapping>)> = [
       ("007", [add("x", :west, 1)]),
       ("1E5", [drop("x", :west, 2)]),
@@ -346,9 +346,8 @@ test "a spreadsheet doesn't convert a node's name in any column, and JSON has it
 
 test "exports and long traces are compressed for a client that asks" {
   with_server(() => {
-    admin = log_in("root")
     names = List.filled_by(60, at => "node-number-{at}")
-    expect admin.post("/rings", ring_json("metro", names, 63)).status() == 201
+    admin = set_up_metro(names)
 
     var maps: List<(Str, List<Mapping>)> = [(names[0], [add("x", :east, 1)])]
     for at in 1..59 { maps.push((names[at], [through("x", :east, at, at + 1)])) }
@@ -369,32 +368,33 @@ test "exports and long traces are compressed for a client that asks" {
 test "an export isn't sent again until the ring changes" {
   with_server(() => {
     admin = set_up_metro()
-    path = each("/rings/metro/export", "/rings/metro/export.csv")
-    holder = admin.with_header("if-none-match", admin.get(path).header("etag"))
-    expect holder.get(path).status() == 304
+    path = each("export", "export.csv")
+    tag = tag_of(admin, path)
+    expect revalidate(admin, path, tag) == 304
 
     expect push(admin, "a", [add("x", :east, 1)]).status() == 409
-    expect holder.get(path).status() == 304
+    expect revalidate(admin, path, tag) == 304
 
     expect push(admin, "b", [drop("x", :east, 1)]).status() == 204
-    expect holder.get(path).status() == 200
+    expect revalidate(admin, path, tag) == 200
   })
 }
 
 test "no shared cache may keep an export or a map, and a client has to ask before it reuses one" {
   with_server(() => {
-    path = each("/rings/metro/export", "/rings/metro/export.csv", "/rings/metro/nodes/a")
+    path = each("export", "export.csv", "nodes/a")
 
     // A short map is never compressed, so it wouldn't vary.
     admin = if path.contains("nodes") { set_up_large_metro() } else { set_up_metro() }
-    full = admin.get(path)
-    for reply in [full, admin.with_header("if-none-match", full.header("etag")).get(path)] {
+    tag = tag_of(admin, path)
+    for client in [admin, if_none_match(admin, tag)] {
+      reply = client.get("/rings/metro/{path}")
       expect reply.header("cache-control") == "private, no-cache"
       expect reply.header("vary").lower_ascii().contains("accept-encoding")
     }
 
     // Knowing the ETag is no way in.
-    expect anonymous().with_header("if-none-match", full.header("etag")).get(path).status() == 401
+    expect revalidate(anonymous(), path, tag) == 401
   })
 }
 
@@ -431,7 +431,7 @@ test "rings are listed in pages" {
 test "only an empty ring is deleted, and a new one of its name starts afresh" {
   with_server(() => {
     admin = set_up_metro()
-    holder = admin.with_header("if-none-match", admin.get("/rings/metro/export").header("etag"))
+    holder = if_none_match(admin, tag_of(admin, "export"))
     expect push(admin, "b", [drop("x", :east, 1)]).status() == 204
     expect admin.delete("/rings/metro").text_at("error") == "not_empty"
 
@@ -439,7 +439,7 @@ test "only an empty ring is deleted, and a new one of its name starts afresh" {
     expect admin.delete("/rings/metro").status() == 204
     expect admin.delete("/rings/metro").status() == 404
 
-    expect admin.post("/rings", metro.replace("63", "12")).status() == 201
+    create_ring(admin, "metro", slots: 12)
     expect holder.get("/rings/metro/export").int_at("slots") == 12
   })
 }
@@ -649,7 +649,7 @@ test "the server agrees with the model, through pushes, orders, releases, deleti
     admin = log_in("root")
     var maps = List.filled(2, lay(4, [])), etags = List<Text>()
     for ring in RingName.all {
-      expect admin.post("/rings", ring_json(ring.name, node_names, 3)).status() == 201
+      create_ring(admin, ring.name, slots: 3)
       etags.push(admin.get("/rings/{ring.name}/export").header("etag"))
     }
 
@@ -737,7 +737,7 @@ test "a new password needs the old one, and ends the old session" {
 test "a key reads and pushes to its own ring, and does nothing else" {
   with_server(() => {
     admin = set_up_metro()
-    expect admin.post("/rings", metro.replace("metro", "rural")).status() == 201
+    create_ring(admin, "rural")
     (script, _) = new_script(admin, "metro")
     expect push_all(script, a_to_c("x", 7)).status() == 204
       and push(script, "d", []).status() == 204
@@ -764,7 +764,7 @@ test "a key doesn't open a ring whose name is only like its own" {
     admin = set_up_metro()
     (script, _) = new_script(admin, "metro")
     for ring in ["metro2", "metr", "Metro", "metro."] {
-      expect admin.post("/rings", metro.replace("metro", ring)).status() == 201
+      create_ring(admin, ring)
       expect script.get("/rings/{ring}/export").status() == 403
       expect script.put("/rings/{ring}/nodes/a", map_of([])).status() == 403
     }
@@ -803,7 +803,7 @@ test "a key ends when it's revoked, its maker is removed or its ring is deleted"
     expect scripts.map(script => push(script, "a", []).status()) == [401, 401, 204]
 
     expect admin.delete("/rings/metro").status() == 204
-    expect admin.post("/rings", metro).status() == 201
+    create_ring(admin, "metro")
     expect scripts.map(script => push(script, "a", []).status()) == [401, 401, 401]
   })
 }
@@ -811,7 +811,7 @@ test "a key ends when it's revoked, its maker is removed or its ring is deleted"
 test "a key outlasts its maker's password and session, and only its own ring revokes it" {
   with_server(() => {
     admin = set_up_metro()
-    expect admin.post("/rings", metro.replace("metro", "rural")).status() == 201
+    create_ring(admin, "rural")
     (planner, _) = hire(admin, "pat", "planner")
     (script, id) = new_script(planner, "metro")
 
@@ -831,9 +831,7 @@ test "someone who is removed loses their keys to every ring" {
     admin = log_in("root")
     (planner, id) = hire(admin, "pat", "planner")
     rings = ["metro", "rural", "urban"]
-    for ring in rings {
-      expect planner.post("/rings", metro.replace("metro", ring)).status() == 201
-    }
+    for ring in rings { create_ring(planner, ring) }
 
     scripts = rings.map(ring => new_script(planner, ring).0)
 
@@ -857,7 +855,7 @@ test "a push that's still arriving when its key ends changes nothing" {
       wait(10s)
       if is_revoked { return admin.delete("/rings/metro/keys/{id}").status() }
       status = admin.delete("/rings/metro").status()
-      expect admin.post("/rings", metro).status() == 201
+      create_ring(admin, "metro")
       status
     })
 
@@ -917,9 +915,9 @@ test "a guest or another ring's key can't tell what a ring holds, or that it exi
   hides_ring = each(true, false)
   two_worlds.run(with_server, worlds => {
     admin = log_in("root")
-    expect admin.post("/rings", metro.replace("metro", "rural")).status() == 201
+    create_ring(admin, "rural")
     (script, _) = new_script(admin, "rural")
-    if not hides_ring { expect admin.post("/rings", metro).status() == 201 }
+    if not hides_ring { create_ring(admin, "metro") }
     _ = worlds.secretly(owner: admin, outsiders: [script, anonymous()], () => {
       if hides_ring { admin.post("/rings", metro) } else { push_all(admin, a_to_c("x", 7)) }
     })
@@ -1058,8 +1056,7 @@ test "a client that has stopped reading isn't waited for without end" {
 
 test "a spreadsheet doesn't turn the node MAR1 or the circuit jan-1 into a date" {
   with_server(() => {
-    admin = log_in("root")
-    expect admin.post("/rings", ring_json("metro", ["MAR1", "LYO1"], 63)).status() == 201
+    admin = set_up_metro(["MAR1", "LYO1"])
     expect push(admin, "LYO1", [drop("jan-1", :east, 1)]).status() == 204
     expect push(admin, "MAR1", [add("jan-1", :east, 1)]).status() == 204
     expect cells(admin, "export.csv")
@@ -1070,8 +1067,7 @@ test "a spreadsheet doesn't turn the node MAR1 or the circuit jan-1 into a date"
 // Checks each cell of the CSV files, for a circuit between two nodes. `mark` is what should come
 // before `node` and `circuit`, wherever they are.
 fn expect_in_sheets(node: Str, circuit: Str, mark: Str) {
-  admin = log_in("root")
-  expect admin.post("/rings", ring_json("metro", [node, "b"], 63)).status() == 201
+  admin = set_up_metro([node, "b"])
   expect push_all(admin, [
     (node, [add(circuit, :east, 1), drop("back", :east, 2)]),
     ("b", [drop(circuit, :east, 1), add("back", :east, 2)]),
@@ -1177,8 +1173,7 @@ fn both_drops() -> List<Mapping> { [drop("bank-1", :east, 1), drop("shop-2", :ea
 
 // Creates a "metro" of three nodes, in which b has both drops, and returns the admin.
 fn set_up_drops() -> TestClient {
-  admin = log_in("root")
-  expect admin.post("/rings", ring_json("metro", ["a", "b", "c"], 63)).status() == 201
+  admin = set_up_metro(["a", "b", "c"])
   expect push(admin, "b", both_drops()).status() == 204
   admin
 }
@@ -1246,7 +1241,7 @@ test "412 comes after 400, 401, 403 and 404, and before 409" {
     expect push_all(late, [("a", []), ("a", [])]).status() == 400
     expect push(if_match(anonymous(), t1), "a", []).status() == 401
 
-    expect admin.post("/rings", metro.replace("metro", "rural")).status() == 201
+    create_ring(admin, "rural")
     expect push(if_match(new_script(admin, "rural").0, t1), "a", []).status() == 403
     expect tag_of(admin, "nodes/a") == t2
   })
@@ -1342,8 +1337,7 @@ test "a push with If-Match only replaces what its sender read, and a node's tag 
 ) {
   set_time_limit(120s)
   with_server(() => {
-    admin = log_in("root")
-    expect admin.post("/rings", ring_json("metro", node_names, 3)).status() == 201
+    admin = set_up_metro(slots: 3)
     var maps = lay(4, []), history = List.filled(3, read_everything(admin, maps))
 
     // Few drawn pushes fit, so begin with maps to change, and with old tags for every node.
@@ -1538,7 +1532,7 @@ test "a release gets 400, 401, 403 or 404 before 412, and changes nothing if it'
     admin = set_up_metro()
     old_tag = tag_of(admin, "export")
     expect push_all(admin, a_to_c("x", 7)).status() == 204
-    expect admin.post("/rings", metro.replace("metro", "rural")).status() == 201
+    create_ring(admin, "rural")
 
     (late, tag) = (if_match(admin, old_tag), tag_of(admin, "export"))
     expect late.delete("/rings/metro/circuits").status() == 400
@@ -1593,7 +1587,7 @@ fn fill_up_and_undo_an_add(admin: TestClient) {
   expect refused.json_at("full")
     == `[{"from":"a","to":"b","direction":"east"},{"from":"a","to":"d","direction":"west"}]`
 
-  mappings = json.decode<List<Mapping>>(admin.get("/rings/metro/nodes/a").json_at("mappings"))
+  mappings = stored_mappings(admin, "a")
   expect push(admin, "a", mappings.filter(it => it.circuit != "bank-1")).status() == 204
 }
 
@@ -1613,7 +1607,7 @@ test "circuits are ordered until spans are full, and a release makes room again"
     expect not export.contains("bank-1") and not export.contains("spare")
     expect admin.get("/rings/metro/trace?circuit=tv").body == tv
 
-    expect admin.post("/rings", metro.replace("metro", "rural")).status() == 201
+    create_ring(admin, "rural")
     (outsider, z) = (new_script(admin, "rural").0, entry("z", "a", "c", :east))
     expect order(outsider, [z]).status() == 403 and release(outsider, "tv").status() == 403
     (script, _) = new_script(admin, "metro")
@@ -1629,8 +1623,7 @@ test "circuits are ordered until spans are full, and a release makes room again"
 
 test "a circuit only changes slots where the one that lasts longest runs out" {
   with_server(() => {
-    admin = log_in("root")
-    expect admin.post("/rings", ring_json("metro", ["p", "q", "r", "s"], 3)).status() == 201
+    admin = set_up_metro(["p", "q", "r", "s"], slots: 3)
     expect push_all(admin, [
       ("r", [drop("old", :east, 1)]),
       ("s", [drop("old", :east, 2), drop("old", :east, 3)]),
@@ -1643,7 +1636,7 @@ test "a circuit only changes slots where the one that lasts longest runs out" {
 test "an order gets 400, 401, 403 or 404 before 412, and 412 before 409" {
   with_server(() => {
     admin = set_up_small_metro()
-    expect admin.post("/rings", metro.replace("metro", "rural")).status() == 201
+    create_ring(admin, "rural")
     (late, tag) = (if_match(admin, `W/"old"`), tag_of(admin, "export"))
     (existing, lost) = (entry("spare", "a", "b"), entry("lost", "a", "z"))
 
@@ -1676,9 +1669,8 @@ test "an order gets 400, 401, 403 or 404 before 412, and 412 before 409" {
 
 test "an order has up to 1,000 entries, even with the longest names" {
   with_server(() => {
-    admin = log_in("root")
     (from, to) = ("a".repeat(64), "b".repeat(64))
-    expect admin.post("/rings", ring_json("metro", [from, to], 1_001)).status() == 201
+    admin = set_up_metro([from, to], slots: 1_001)
     entries = List.filled_by(1_001, i => entry("{i}".pad_start(100, '"'), from, to, :west))
     expect order(admin, entries).status() == 400
     expect built(order(admin, entries[..1_000]))
@@ -1689,8 +1681,7 @@ test "an order has up to 1,000 entries, even with the longest names" {
 test "twenty orders at once share out ten slots, and none is given twice" {
   set_time_limit(120s)
   with_server(() => {
-    admin = log_in("root")
-    expect admin.post("/rings", ring_json("metro", ["a", "b"], 5)).status() == 201
+    admin = set_up_metro(["a", "b"], slots: 5)
     replies = simulate(only: [], () => {
       tasks.map_index(20, i => order(admin, [entry("x{i}", "a", "b")]))
     })
@@ -1865,8 +1856,7 @@ test "an order that's retried with its idempotency key gets its first reply, and
 
 test "of two orders at once for a span's last slot, only one is built" {
   with_server(() => {
-    admin = log_in("root")
-    expect admin.post("/rings", ring_json("metro", node_names, 1)).status() == 201
+    admin = set_up_metro(slots: 1)
     entries = [entry("x", "a", "c", :east), entry("y", "b", "d", :east)]
     replies = simulate(only: [], () => tasks.map_index(2, i => order(admin, [entries[i]])))
     expect replies.filter(it => it.status() != 201).map(it => it.json_at("full"))
@@ -1888,8 +1878,7 @@ fn unbuilt(reply: Reply) -> Text {
 
 test "a circuit is built in the slot that its entry asks for" {
   with_server(() => {
-    admin = log_in("root")
-    expect admin.post("/rings", ring_json("metro", node_names, 8)).status() == 201
+    admin = set_up_metro(slots: 8)
     tag_of_d = tag_of(admin, "nodes/d")
     bank = order(admin, [entry("bank-1", "a", "c", slot: 5)])
     expect built(bank) == "east 5 5"
@@ -1997,8 +1986,7 @@ test "of three orders at once for one slot, one goes each way and the last is re
 // Creates a "metro" of 8 slots, and orders circuits whose names are alike in a URL into slots 1 to
 // 4. Returns the admin, and the tag of the empty export.
 fn set_up_lookalikes() -> (TestClient, Text) {
-  admin = log_in("root")
-  expect admin.post("/rings", ring_json("metro", node_names, 8)).status() == 201
+  admin = set_up_metro(slots: 8)
   empty_tag = tag_of(admin, "export")
   expect built(order(admin, lookalikes.map(name => entry(name, "a", "b"))))
     == "east 1, east 2, east 3, east 4"
@@ -2056,7 +2044,7 @@ test "a release or a trace goes by the whole of its query, or gets 400" (
     trace = admin.get("/rings/metro/trace?{query}")
     sheet = admin.get("/rings/metro/trace.csv?{query}")
     released = admin.delete("/rings/metro/circuits?{query}")
-    left = json.decode<List<Mapping>>(admin.get("/rings/metro/nodes/a").json_at("mappings"))
+    left = stored_mappings(admin, "a")
     if query.has('&') {
       expect [trace, sheet, released].all(reply => reply.status() == 400)
       expect left.size == names.size
@@ -2072,9 +2060,9 @@ test "a release or a trace goes by the whole of its query, or gets 400" (
 test "a write with If-None-Match gets 400, and doesn't take a live circuit down" {
   with_server(() => {
     (admin, _) = set_up_lookalikes()
-    expect admin.post("/rings", metro.replace("metro", "rural")).status() == 201
+    create_ring(admin, "rural")
     tag = tag_of(admin, "export")
-    careful = admin.with_header("if-none-match", each("*", tag[..], `"other"`, " ", "ö"))
+    careful = if_none_match(admin, each("*", tag[..], `"other"`, " ", "ö"))
     for client in [careful, if_match(careful, tag), if_match(careful, `W/"old"`)] {
       expect push(client, "a", []).status() == 400
       expect push_all(client, [("a", [])]).status() == 400
@@ -2136,7 +2124,7 @@ test "a write to a ring goes ahead only if every condition that it has is met" {
       }
 
       ring = "/rings/r{number}"
-      expect admin.post("/rings", ring_json("r{number}", node_names, 3)).status() == 201
+      create_ring(admin, "r{number}", slots: 3)
       tagged = ring + if method == "PUT" { path } else { "/export" }
       expect admin.put("{ring}/nodes/b", map_of([drop("old", :east, 1)])).status() == 204
       old_tag = admin.get(tagged).header("etag")
@@ -2146,7 +2134,7 @@ test "a write to a ring goes ahead only if every condition that it has is met" {
 
       for client in [admin, if_match(admin, "*"), if_match(admin, tag), if_match(admin, old_tag)] {
         for unless in ["*", tag[..], old_tag[..]] {
-          careful = client.with_header("if-none-match", unless)
+          careful = if_none_match(client, unless)
           expect careful.call(method, ring + path, body).status() == 400
         }
       }
@@ -2190,8 +2178,8 @@ test "a refusal for an unknown node, a repeat or a control character says where 
 
 test "a push of the largest ring and one more node says which is too many" {
   with_server(() => {
-    (admin, names) = (log_in("root"), List.filled_by(256, at => "n{at}"))
-    expect admin.post("/rings", ring_json("metro", names, 1)).status() == 201
+    names = List.filled_by(256, at => "n{at}")
+    admin = set_up_metro(names, slots: 1)
     maps = names.map(name => (name[..], List<Mapping>()))
     expect blame(push_all(admin, maps + [("zz", [])])) == "404 not_found nodes[256].name"
     expect blame(push_all(admin, maps + [("n7", [])])) == "400 bad_request nodes[256].name"

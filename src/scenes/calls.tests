@@ -48,6 +48,10 @@ pub fn stored_maps(client: TestClient) -> List<Text> {
   ["a", "b", "c", "d"].map(node => client.get("/rings/metro/nodes/{node}").body)
 }
 
+pub fn stored_mappings(client: TestClient, node: Str) -> List<Mapping> {
+  json.decode<List<Mapping>>(client.get("/rings/metro/nodes/{node}").json_at("mappings"))
+}
+
 // An entry of an order, whose parts needn't be valid.
 pub fn entry(
   circuit: Str,
@@ -93,9 +97,13 @@ pub fn tag_of(client: TestClient, path: Str) -> Text {
 
 pub fn if_match(client: TestClient, tag: Str) -> TestClient { client.with_header("if-match", tag) }
 
+pub fn if_none_match(client: TestClient, tag: Str) -> TestClient {
+  client.with_header("if-none-match", tag)
+}
+
 // The status of a read by someone who holds a copy that came with `tag`.
 pub fn revalidate(client: TestClient, path: Str, tag: Str) -> Int {
-  client.with_header("if-none-match", tag).get("/rings/metro/{path}").status()
+  if_none_match(client, tag).get("/rings/metro/{path}").status()
 }
 
 pub fn is_stale(reply: Reply) -> Bool {

@@ -28,27 +28,35 @@ pub fn new_script(planner: TestClient, ring: Str) -> (TestClient, Text) {
 
 pub const node_names: List<Text> = ["a", "b", "c", "d"]
 
+pub fn create_ring(
+  planner: TestClient,
+  name: Str,
+  nodes: List<Text> = node_names,
+  slots: Int = 63,
+) {
+  expect planner.post("/rings", ring_json(name, nodes, slots)).status() == 201
+}
+
+// The body that creates the usual "metro", for scenes that look at the reply.
 pub const metro = `{"name":"metro","nodes":["a","b","c","d"],"slots":63}`
 
-// Creates the ring "metro", and returns the admin.
-pub fn set_up_metro() -> TestClient {
+// Creates the ring "metro", and returns the admin, as the set-ups that build on it do.
+pub fn set_up_metro(nodes: List<Text> = node_names, slots: Int = 63) -> TestClient {
   admin = log_in("root")
-  expect admin.post("/rings", metro).status() == 201
+  create_ring(admin, "metro", nodes, slots)
   admin
 }
 
-// The ticket's ring of 3 slots, in which b drops spare from slot 1. Returns the admin.
+// It has 3 slots, and b drops spare from slot 1.
 pub fn set_up_small_metro() -> TestClient {
-  admin = log_in("root")
-  expect admin.post("/rings", ring_json("metro", node_names, 3)).status() == 201
+  admin = set_up_metro(slots: 3)
   expect push(admin, "b", [drop("spare", :east, 1)]).status() == 204
   admin
 }
 
-// Fills node a of "metro" with several bufferfuls of mappings, and returns the admin.
+// Node a has enough drops to be compressed, and to fill a slow link's buffer several times.
 pub fn set_up_large_metro() -> TestClient {
-  admin = log_in("root")
-  expect admin.post("/rings", ring_json("metro", ["a", "b"], 3_000)).status() == 201
+  admin = set_up_metro(["a", "b"], slots: 3_000)
   drops = List.filled_by(3_000, at => drop(at.zero_pad(100), :east, at + 1))
   expect push(admin, "a", drops).status() == 204
   admin
