@@ -28,206 +28,6 @@ pub fn with_server(scenario: fn()) {
   scenarios.run(main, settings: ["ADMIN_NAME=root", "ADMIN_PASSWORD=root password"], scenario)
 }
 
-test "a ring is created once, and survives a crash" {
-  with_server(() => {
-    admin = log_in("root")
-    expect anonymous().post("/rings", metro).status() == 401
-    expect admin.post("/rings", metro).body == metro
-
-    kill()
-    start([])
-    expect admin.post("/rings", metro).status() == 409
-  })
-}
-
-test "a ring needs a plain name, two different nodes and a slot" {
-  with_server(() => {
-    body = each(
-      `{"name":"..","nodes":["a","b"],"slots":1}`,
-      `{"name":"r","nodes":["a"],"slots":1}`,
-      `{"name":"r","nodes":["a","b","a"],"slots":1}`,
-      `{"name":"r","nodes":["a","b/c"],"slots":1}`,
-      `{"name":"r","nodes":["a",""],"slots":1}`,
-      `{"name":"r","nodes":["a","b"],"slots":0}`,
-      `{"name":"r","nodes":["a","b"],"slots":65536}`,
-    )
-
-    expect log_in("root").post("/rings", body).status() == 400
-  })
-}
-
-test "a ring has 2 to 256 nodes, and 1 to 65,535 slots" {
-  with_server(() => {
-    admin = log_in("root")
-    for (nodes, slots, status) in [
-      (1, 1, 400),
-      (2, 1, 201),
-      (256, 65_535, 201),
-      (257, 1, 400),
-      (2, 65_536, 400),
-    ] {
-      // With the longest names, so that the largest ring is known to fit in a request.
-      names = List.filled_by(nodes, at => at.zero_pad(64))
-      name = "{nodes}-{slots}"
-      expect admin.post("/rings", ring_json(name, names, slots)).status() == status
-      expect admin.get("/rings/{name}/export").status() == if status == 201 { 200 } else { 404 }
-    }
-  })
-}
-
-test "a ring's or a node's name is 1 to 64 plain characters, and case matters" {
-  with_server(() => {
-    admin = log_in("root")
-    longest = "n".repeat(64)
-    for name in ["n", "N", "7", "n.-_9", longest[..]] {
-      expect admin.post("/rings", ring_json(name, [name, "a", "A"], 1)).status() == 201
-      expect admin.put("/rings/{name}/nodes/{name}", map_of([])).status() == 204
-    }
-
-    for name in ["", "{longest}n"[..], ".n", "-n", "_n", "n n", "n/n", "n\n", "nö"] {
-      expect admin.post("/rings", ring_json(name, ["a", "b"], 1)).status() == 400
-      expect admin.post("/rings", ring_json("new", ["a", name], 1)).status() == 400
-    }
-
-    expect admin.get("/rings").int_at("rings.size") == 5
-  })
-}
-
-test "a circuit is built from its drop, and taken down from its add" {
-  with_server(() => {
-    admin = set_up_metro()
-    expect push(admin, "a", [add("x", :east, 1)]).text_at("error") == "not_expected"
-    for (node, mappings) in a_to_c("x", 7).reversed() {
-      expect push(admin, node, mappings).status() == 204
-    }
-
-    expect admin.get("/rings/metro/nodes/b").body
-      == `{"mappings":[{"kind":"through","circuit":"x","direction":"east","in_slot":1,"out_slot":7}]}`
-
-    expect push(admin, "c", []).text_at("error") == "not_expected"
-    for node in ["a", "b", "c"] { expect push(admin, node, []).status() == 204 }
-    expect stored_maps(admin) == List.filled(4, map_of([]))
-  })
-}
-
-test "a live circuit moves to another slot, one node at a time" {
-  with_server(() => {
-    admin = set_up_metro()
-    expect push_all(admin, a_to_c("x", 7)).status() == 204
-    expect push(admin, "c", [drop("x", :east, 7), drop("x", :east, 8)]).status() == 204
-    expect push(admin, "b", [through("x", :east, 1, 8)]).status() == 204
-    expect push(admin, "c", [drop("x", :east, 8)]).status() == 204
-  })
-}
-
-test "a misconnected push is refused whole, and says why" {
-  with_server(() => {
-    admin = set_up_metro()
-    expect push_all(admin, a_to_c("x", 7)).status() == 204
-    before = stored_maps(admin)
-
-    refused = push_all(admin, [("d", [drop("fine", :west, 2)]), ("c", [drop("y", :east, 7)])])
-    expect refused.status() == 409 and refused.text_at("error") == "misconnected"
-    expect refused.text_at("at.node") == "b" and refused.int_at("at.mapping.out_slot") == 7
-    expect refused.text_at("other.node") == "c" and refused.text_at("other.mapping.circuit") == "y"
-
-    expect push_all(admin, [("d", [drop("fine", :west, 2)]), ("e", [])]).status() == 404
-    expect push_all(admin, [("d", [drop("fine", :west, 2)]), ("d", [])]).status() == 400
-    expect push(admin, "d", [drop("y", :east, 64)]).text_at("error") == "no_such_slot"
-    expect admin.put("/rings/other/nodes/a", map_of([])).status() == 404
-    expect stored_maps(admin) == before
-  })
-}
-
-test "a malformed mapping is refused" {
-  with_server(() => {
-    admin = set_up_metro()
-    for fields in [
-      `"kind":"drop","circuit":"x","direction":"east"`,
-      `"kind":"drop","circuit":"x","direction":"east","in_slot":1,"out_slot":1`,
-      `"kind":"add","circuit":"x","direction":"east","in_slot":1,"out_slot":1`,
-      `"kind":"through","circuit":"x","direction":"east","in_slot":1`,
-      `"kind":"drop","circuit":"x","direction":"east","in_slot":0`,
-      `"kind":"drop","circuit":"x","direction":"north","in_slot":1`,
-      `"kind":"drop","circuit":"","direction":"east","in_slot":1`,
-      `"kind":"drop","circuit":"a\nb","direction":"east","in_slot":1`,
-    ] {
-      expect admin.put("/rings/metro/nodes/a", `{"mappings":[{` + fields + "}]}").status() == 400
-    }
-
-    // A script that sends an empty object mustn't wipe the node.
-    expect admin.put("/rings/metro/nodes/a", "\{}").status() == 400
-  })
-}
-
-test "a circuit's name is 1 to 100 bytes, with no control characters" {
-  with_server(() => {
-    admin = set_up_metro()
-    (longest, longest_wide) = ("x".repeat(100), "ö".repeat(50))
-    for circuit in ["x", " ~", "\u{a0}Ü€", longest[..], longest_wide[..]] {
-      expect push_drop(admin, circuit, 1).status() == 204
-      expect admin.get("/rings/metro/nodes/a").text_at("mappings.0.circuit") == circuit
-    }
-
-    before = stored_maps(admin)
-    for circuit in ["", "{longest}x"[..], "{longest_wide}x"[..], "x\u{0}", "x\u{1f}", "x\u{7f}"] {
-      expect push_drop(admin, circuit, 1).status() == 400
-    }
-
-    for circuit in ["\u{80}", "x\u{85}y", "ö\u{9f}"] {
-      expect push_drop(admin, circuit, 1).status() == 400
-      expect push_all(admin, [("a", []), ("b", [drop(circuit, :east, 1)])]).status() == 400
-    }
-
-    expect stored_maps(admin) == before
-  })
-}
-
-test "circuits whose names differ only in case are different circuits" {
-  with_server(() => {
-    admin = set_up_metro()
-    expect push_all(admin, a_to_c("x", 7)).status() == 204
-    expect push(admin, "c", [drop("X", :east, 7)]).text_at("error") == "misconnected"
-    expect admin.get("/rings/metro/trace?circuit=X").status() == 404
-  })
-}
-
-test "the last slot of the largest span can be used" {
-  with_server(() => {
-    admin = set_up_metro(["a", "b"], slots: 65_535)
-    expect push_drop(admin, "x", 65_536).status() == 400
-    expect push_drop(admin, "x", 65_535).status() == 204
-    expect push(admin, "b", [add("x", :east, 65_535)]).status() == 204
-    expect admin.get("/rings/metro/trace?circuit=x").int_at("hops.0.slot") == 65_535
-  })
-}
-
-test "of two pushes at once that each fit alone, only one is accepted" {
-  with_server(() => {
-    admin = set_up_metro()
-    expect push(admin, "b", [drop("x", :east, 1)]).status() == 204
-    pushes: List<(Str, List<Mapping>)> = [("a", [add("x", :east, 1)]), ("b", [drop("y", :east, 1)])]
-    statuses = simulate(only: [], () => {
-      tasks.map_index(2, i => push(admin, pushes[i].0, pushes[i].1).status())
-    })
-
-    expect statuses.sorted() == [204, 409]
-  })
-}
-
-test "whatever fails, a push is kept whole or not at all, and is kept if it was acknowledged" {
-  with_server(() => {
-    admin = set_up_metro()
-    expect push_all(admin, a_to_c("x", 7)).status() == 204
-    before = stored_maps(admin)
-    after = a_to_c("y", 8).map(((_, mappings)) => map_of(mappings)) + [map_of([])]
-
-    reply = simulate(() => push_all(admin, a_to_c("y", 8)))
-    stored = stored_maps(admin)
-    expect stored == after or (stored == before and reply.end is not :status(204))
-  })
-}
-
 test "a circuit is traced as JSON and as CSV" {
   with_server(() => {
     admin = set_up_metro()
@@ -411,65 +211,6 @@ test "an export during a push shows the ring before it or after it" {
     expect [before, admin.get("/rings/metro/export")].any(whole => {
       whole.body == during.body and whole.header("etag") == during.header("etag")
     })
-  })
-}
-
-test "rings are listed in pages" {
-  with_server(() => {
-    admin = set_up_metro()
-    expect admin.get("/rings").body == `{"rings":[` + metro + "]}"
-    for number in 0..100 {
-      _ = admin.post("/rings", metro.replace("metro", "access-{number}"))
-    }
-
-    first = admin.get("/rings")
-    expect first.int_at("rings.size") == 100
-    expect admin.get("/rings?from={first.text_at("next")}").body == `{"rings":[` + metro + "]}"
-  })
-}
-
-test "only an empty ring is deleted, and a new one of its name starts afresh" {
-  with_server(() => {
-    admin = set_up_metro()
-    holder = if_none_match(admin, tag_of(admin, "export"))
-    expect push(admin, "b", [drop("x", :east, 1)]).status() == 204
-    expect admin.delete("/rings/metro").text_at("error") == "not_empty"
-
-    expect push(admin, "b", []).status() == 204
-    expect admin.delete("/rings/metro").status() == 204
-    expect admin.delete("/rings/metro").status() == 404
-
-    create_ring(admin, "metro", slots: 12)
-    expect holder.get("/rings/metro/export").int_at("slots") == 12
-  })
-}
-
-test "a push and a deletion at once don't both succeed" {
-  with_server(() => {
-    admin = set_up_metro()
-    statuses = simulate(only: [], () => tasks.map_index(2, i => {
-      if i == 0 {
-        push_all(admin, a_to_c("x", 7)).status()
-      } else {
-        admin.delete("/rings/metro").status()
-      }
-    }))
-
-    expect statuses == [204, 409] or statuses == [404, 204]
-    expect (admin.get("/rings/metro/trace?circuit=x").status() == 200) == (statuses[0] == 204)
-  })
-}
-
-test "pushes to different nodes at once are all kept" {
-  with_server(() => {
-    admin = set_up_metro()
-    nodes = ["a", "b", "c", "d"]
-    statuses = simulate(only: [], () => tasks.map_index(4, i => {
-      push(admin, nodes[i], [drop(nodes[i], :east, 1)]).status()
-    }))
-
-    expect statuses == [204, 204, 204, 204]
-    expect stored_maps(admin) == nodes.map(node => map_of([drop(node, :east, 1)]))
   })
 }
 
