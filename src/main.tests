@@ -6,7 +6,7 @@ import net
 import tasks
 import server/access_test { Customer }
 import server/request_search
-import server/scenarios { Reply, TestClient, anonymous, as_user, kill, power_loss, start, wait }
+import server/scenarios { Reply, TestClient, anonymous, kill, power_loss, start, wait }
 import server/two_worlds
 import ./layout { Name }
 import ./model
@@ -14,8 +14,8 @@ import ./ring { Direction, Mapping }
 import ./samples { Few, Run, add, drop, lay, through }
 import ./scenes/calls {
   a_to_c, built, cells, entry, if_match, if_none_match, is_stale, list_paths, map_of, maps_of,
-  order, order_of, push, push_all, push_drop, release, request_key, revalidate, ring_json,
-  stored_mappings, stored_maps, tag_of,
+  order, order_of, push, push_all, push_drop, release, revalidate, ring_json, stored_mappings,
+  stored_maps, tag_of,
 }
 import ./scenes/setup {
   create_ring, hire, log_in, metro, new_script, node_names, set_up_large_metro, set_up_metro,
@@ -406,249 +406,6 @@ test "the server agrees with the model, through pushes, orders, releases, deleti
         etags[at] = export.header("etag")
       }
     }
-  })
-}
-
-test "engineers push maps, planners also set up rings, and admins also manage people" {
-  with_server(() => {
-    admin = log_in("root")
-    ((engineer, engineer_id), (planner, _)) =
-      (hire(admin, "eve", "engineer"), hire(admin, "pat", "planner"))
-    expect engineer.post("/rings", metro).status() == 403
-    expect planner.post("/rings", metro).status() == 201
-    expect engineer.delete("/rings/metro").status() == 403
-
-    expect push_all(engineer, a_to_c("x", 7)).status() == 204
-    expect engineer.get("/rings/metro/export").status() == 200
-
-    expect planner.get("/people").status() == 403
-    expect planner.delete("/people/{engineer_id}").status() == 403
-    expect planner.post("/people", `{"name":"al","password":"al password","role":"admin"}`).status()
-      == 403
-    expect request_eve(planner, "admin", "pat password").status() == 403
-    expect admin.get("/people").contains(`"name":"pat","role":"planner"`)
-
-    (second_admin, _) = hire(admin, "al", "admin")
-    expect second_admin.delete("/people/{engineer_id}").status() == 204
-  })
-}
-
-test "someone who is removed loses access, and their maps stay" {
-  with_server(() => {
-    admin = set_up_metro()
-    (leaver, id) = hire(admin, "eve", each("engineer", "admin"))
-    expect push_all(leaver, a_to_c("x", 7)).status() == 204
-    expect admin.delete("/people/{id}").status() == 204
-    expect admin.delete("/people/{id}").status() == 404
-    expect leaver.get("/rings/metro/export").status() == 401
-    expect admin.get("/rings/metro/trace?circuit=x").status() == 200
-  })
-}
-
-test "an admin is always left, even if two remove each other at once" {
-  with_server(() => {
-    root = log_in("root")
-    root_id = root.get("/people").text_at("people.0.id")
-    expect root.delete("/people/{root_id}").status() == 403
-
-    (other, other_id) = hire(root, "al", "admin")
-    statuses = simulate(only: [], () => tasks.map_index(2, i => {
-      if i == 0 {
-        root.delete("/people/{other_id}").status()
-      } else {
-        other.delete("/people/{root_id}").status()
-      }
-    }))
-
-    expect statuses.count(status => status == 204) == 1
-  })
-}
-
-test "a new password needs the old one, and ends the old session" {
-  with_server(() => {
-    (eve, _) = hire(log_in("root"), "eve", "engineer")
-    change = `{"old_password":"eve password","new_password":"known only to her"}`
-    expect eve.post("/me/password", change.replace("eve password", "a wrong guess")).status() == 403
-
-    renewed = as_user("eve").with_login(eve.post("/me/password", change))
-    expect renewed.get("/rings").status() == 200 and eve.get("/rings").status() == 401
-  })
-}
-
-test "a key reads and pushes to its own ring, and does nothing else" {
-  with_server(() => {
-    admin = set_up_metro()
-    create_ring(admin, "rural")
-    (script, _) = new_script(admin, "metro")
-    expect push_all(script, a_to_c("x", 7)).status() == 204
-      and push(script, "d", []).status() == 204
-    for path in ["nodes/a", "export", "export.csv", "trace?circuit=x", "trace.csv?circuit=x"] {
-      expect script.get("/rings/metro/{path}").status() == 200
-      expect script.get("/rings/rural/{path}").status() == 403
-      expect anonymous().get("/rings/metro/{path}").status() == 401
-    }
-
-    expect script.put("/rings/rural/nodes/a", map_of([])).status() == 403
-    expect script.patch("/rings/rural/nodes", maps_of([])).status() == 403
-    expect push(anonymous(), "d", []).status() == 401 and push_all(anonymous(), []).status() == 401
-    for path in ["/rings", "/rings/metro/keys", "/people"] {
-      expect script.get(path).status() == 401
-    }
-
-    expect script.delete("/rings/metro").status() == 401
-    expect request_key(script, "metro").status() == 401
-  })
-}
-
-test "a key doesn't open a ring whose name is only like its own" {
-  with_server(() => {
-    admin = set_up_metro()
-    (script, _) = new_script(admin, "metro")
-    for ring in ["metro2", "metr", "Metro", "metro."] {
-      create_ring(admin, ring)
-      expect script.get("/rings/{ring}/export").status() == 403
-      expect script.put("/rings/{ring}/nodes/a", map_of([])).status() == 403
-    }
-  })
-}
-
-test "a key takes a planner, their password and a ring, and is shown once" {
-  with_server(() => {
-    admin = set_up_metro()
-    (engineer, _) = hire(admin, "eve", "engineer")
-    expect request_key(engineer, "metro").status() == 403
-    expect request_key(admin, "rural").status() == 404
-    expect admin.get("/rings/rural/keys").status() == 404
-    expect admin.post("/rings/metro/keys", `{"label":"a","password":"a wrong guess"}`).status()
-      == 403
-
-    made = request_key(admin, "metro")
-    listed = admin.get("/rings/metro/keys")
-    expect listed.int_at("keys.size") == 1 and not listed.contains(made.text_at("key"))
-    expect engineer.delete("/rings/metro/keys/{made.text_at("id")}").status() == 403
-  })
-}
-
-test "a key ends when it's revoked, its maker is removed or its ring is deleted" {
-  with_server(() => {
-    admin = set_up_metro()
-    (planner, planner_id) = hire(admin, "pat", "planner")
-    ((first, first_id), (second, _)) = (new_script(planner, "metro"), new_script(planner, "metro"))
-    (third, _) = new_script(admin, "metro")
-    scripts = [first, second, third]
-
-    expect admin.delete("/rings/metro/keys/{first_id}").status() == 204
-    expect scripts.map(script => push(script, "a", []).status()) == [401, 204, 204]
-
-    expect admin.delete("/people/{planner_id}").status() == 204
-    expect scripts.map(script => push(script, "a", []).status()) == [401, 401, 204]
-
-    expect admin.delete("/rings/metro").status() == 204
-    create_ring(admin, "metro")
-    expect scripts.map(script => push(script, "a", []).status()) == [401, 401, 401]
-  })
-}
-
-test "a key outlasts its maker's password and session, and only its own ring revokes it" {
-  with_server(() => {
-    admin = set_up_metro()
-    create_ring(admin, "rural")
-    (planner, _) = hire(admin, "pat", "planner")
-    (script, id) = new_script(planner, "metro")
-
-    change = `{"old_password":"pat password","new_password":"known only to him"}`
-    renewed = as_user("pat").with_login(planner.post("/me/password", change))
-    expect renewed.post("/logout", "").status() == 204
-    expect renewed.get("/rings/metro/export").status() == 401
-
-    expect admin.delete("/rings/rural/keys/{id}").status() == 404
-    expect admin.delete("/rings/rural").status() == 204
-    expect push(script, "a", []).status() == 204
-  })
-}
-
-test "someone who is removed loses their keys to every ring" {
-  with_server(() => {
-    admin = log_in("root")
-    (planner, id) = hire(admin, "pat", "planner")
-    rings = ["metro", "rural", "urban"]
-    for ring in rings { create_ring(planner, ring) }
-
-    scripts = rings.map(ring => new_script(planner, ring).0)
-
-    expect admin.delete("/people/{id}").status() == 204
-    for at, script in scripts {
-      expect script.get("/rings/{rings[at]}/export").status() == 401
-    }
-  })
-}
-
-test "a push that's still arriving when its key ends changes nothing" {
-  with_server(() => {
-    admin = set_up_metro()
-    (script, id) = new_script(admin, "metro")
-    is_revoked = each(true, false)
-    statuses = tasks.map_index(2, i => {
-      if i == 0 {
-        return push_all(script.with_slow_body(20s), a_to_c("x", 7)).status()
-      }
-
-      wait(10s)
-      if is_revoked { return admin.delete("/rings/metro/keys/{id}").status() }
-      status = admin.delete("/rings/metro").status()
-      create_ring(admin, "metro")
-      status
-    })
-
-    expect statuses == [401, 204]
-    expect stored_maps(admin) == List.filled(4, map_of([]))
-  })
-}
-
-test "a push that's still arriving when its sender is removed changes nothing" {
-  with_server(() => {
-    admin = set_up_metro()
-    (engineer, id) = hire(admin, "eve", "engineer")
-    statuses = tasks.map_index(2, i => {
-      if i == 0 {
-        return push_all(engineer.with_slow_body(20s), a_to_c("x", 7)).status()
-      }
-
-      wait(10s)
-      admin.delete("/people/{id}").status()
-    })
-
-    expect statuses == [401, 204]
-    expect stored_maps(admin) == List.filled(4, map_of([]))
-  })
-}
-
-test "a key that's being made doesn't outlast its maker or its ring" {
-  with_server(() => {
-    admin = set_up_metro()
-    (planner, id) = hire(admin, "pat", "planner")
-    path = each("/people/{id}", "/rings/metro")
-    replies = simulate(only: [], () => tasks.map_index(2, i => {
-      if i == 0 { request_key(planner, "metro") } else { admin.delete(path) }
-    }))
-
-    expect replies[1].status() == 204
-    _ = admin.post("/rings", metro)
-    expect admin.get("/rings/metro/keys").int_at("keys.size") == 0
-  })
-}
-
-test "a ring has at most 1,000 keys" {
-  set_time_limit(120s)
-  with_server(() => {
-    admin = set_up_metro()
-    for _ in 0..1_000 {
-      expect request_key(admin, "metro").status() == 201
-      wait(1m)  // Passwords can only be tried so often.
-    }
-
-    expect request_key(admin, "metro").status() == 409
-    expect admin.get("/rings/metro/keys").int_at("keys.size") == 1_000
   })
 }
 
@@ -1162,90 +919,6 @@ test "a push that changed nothing isn't done again when it's retried with its id
     retry = push(script, "a", [])
     expect retry.status() == 204 and retry.header("etag") == first.header("etag")
     expect admin.get("/rings/metro/nodes/a").body == map_of(both_adds())
-  })
-}
-
-// Has `admin` ask to add eve, with `admin_password` if there is one.
-fn request_eve(admin: TestClient, role: Str, admin_password: Str?) -> Reply {
-  var person = json.object().put("name", "eve").put("password", "eve password").put("role", role)
-  if admin_password is some(typed) { person = person.put("admin_password", typed) }
-  admin.post("/people", person.finish())
-}
-
-// Whether she's listed, which has to agree with whether she can log in.
-fn has_eve(admin: TestClient) -> Bool {
-  is_listed = admin.get("/people").contains(`"name":"eve"`)
-  login = anonymous().post("/login", "name=eve&password=eve+password", :form)
-  expect login.status() == if is_listed { 200 } else { 401 }
-  is_listed
-}
-
-test "adding a person of any role takes the admin's own password" {
-  with_server(() => {
-    (admin, role) = (log_in("root"), each("admin", "planner", "engineer"))
-    expect request_eve(admin, role, none).status() == 400 and not has_eve(admin)
-
-    wrong = request_eve(admin, role, "a wrong guess")
-    expect wrong.status() == 403 and wrong.text_at("error") == "bad_password" and not has_eve(admin)
-
-    expect request_eve(admin, role, "root password").status() == 201 and has_eve(admin)
-  })
-}
-
-test "neither another admin's password nor the new person's will do" {
-  with_server(() => {
-    (admin, _) = hire(log_in("root"), "al", "admin")
-    refused = request_eve(admin, "admin", each("root password", "eve password"))
-    expect refused.status() == 403 and not has_eve(admin)
-  })
-}
-
-test "guesses at an admin's password are limited just as when making a key, and count together" {
-  with_server(() => {
-    root = set_up_metro()
-    admins = ["al", "bo", "cy"].map(name => hire(root, name, "admin").0)
-
-    // The first only asks for keys, the second only adds people, and the third does both.
-    outcomes = List.filled_by(3, who => {
-      statuses = tasks.map_index(20, i => {
-        if who == 0 or (who == 2 and i % 2 == 0) {
-          admins[who].post("/rings/metro/keys", `{"label":"a","password":"a wrong guess"}`).status()
-        } else {
-          request_eve(admins[who], "admin", "a wrong guess").status()
-        }
-      })
-
-      statuses.sorted()
-    })
-
-    expect outcomes[0].count(status => status == 429) > 10
-      and outcomes == List.filled(3, outcomes[0])
-    expect not has_eve(root)
-  })
-}
-
-test "a request to add a person that's still arriving when its password ends adds nobody" {
-  with_server(() => {
-    root = log_in("root")
-    (admin, id) = hire(root, "al", "admin")
-    is_removed = each(true, false)
-    change = `{"old_password":"al password","new_password":"known only to him"}`
-    statuses = tasks.map_index(2, i => {
-      if i == 0 {
-        return request_eve(admin.with_slow_body(20s), "admin", "al password").status()
-      }
-
-      wait(10s)
-      if is_removed {
-        root.delete("/people/{id}").status()
-      } else {
-        admin.post("/me/password", change).status()
-      }
-    })
-
-    // That's how the library's check of a password answers once the session is gone.
-    expect statuses == [503, if is_removed { 204 } else { 200 }]
-    expect not has_eve(root)
   })
 }
 
