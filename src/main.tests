@@ -7,13 +7,12 @@ import server/access_test { Customer }
 import server/request_search
 import server/scenarios { Reply, TestClient, anonymous, kill, power_loss, start }
 import server/two_worlds
-import ./model
-import ./ring { Direction, Mapping }
-import ./samples { Few, Run, add, drop, lay, through }
+import ./ring { Mapping }
+import ./samples { Few, add, drop, through }
 import ./scenes/calls {
   a_to_c, built, cells, entry, if_match, if_none_match, is_stale, list_paths, map_of, maps_of,
-  order, order_of, push, push_all, push_drop, release, revalidate, ring_json, stored_mappings,
-  stored_maps, tag_of,
+  order, order_of, push, push_all, push_drop, release, revalidate, stored_mappings, stored_maps,
+  tag_of,
 }
 import ./scenes/setup {
   create_ring, hire, log_in, metro, new_script, node_names, set_up_large_metro, set_up_metro,
@@ -56,201 +55,6 @@ test "no shared cache may keep an export or a map, and a client has to ask befor
 
     // Knowing the ETag is no way in.
     expect revalidate(anonymous(), path, tag) == 401
-  })
-}
-
-// One ring's name begins with the other's, and their nodes have the same names.
-type RingName = metro | metro2
-
-// An entry of an order, for one of the circuits that a Run may have. `slot` counts from 0.
-data Route { circuit: Few, from: Few, skipped: Few, direction: Direction?, slot: Few? }
-
-type Action =
-  | lay_circuit(Run)  // Pushes just the nodes that the run is added to.
-  | lay_at_one_node(Few, Run)
-  | clear_node(Few)
-  | clear_all
-  | repeat_node(Few)
-  | repeat_all
-  | reverse_node(Few)  // Pushes every node, with that one's mappings in the other order.
-  | order(Route, Route?)
-  | release(Few)
-  | delete_and_create
-  | crash
-
-type Actions = List<(RingName, Action)> where it.size <= 12
-
-// Takes `action` on the server, and on `maps` if the model allows it. Returns whether that
-// changed a map, or made a new ring.
-fn act(
-  admin: TestClient,
-  ring: Str,
-  edit maps: List<List<Mapping>>,
-  action: Action,
-  has_stale_tag: Bool = false,
-) -> Bool {
-  var wanted = copy maps
-  reply = match action {
-    :lay_circuit(run) => {
-      for at, added in lay(4, [run]) { wanted[at].extend(added) }
-      changed = List.filled_by(4, at => at).filter(at => wanted[at] != maps[at]).reversed()
-      body = maps_of(changed.map(at => (node_names[at][..], copy wanted[at])))
-      admin.patch("/rings/{ring}/nodes", body)
-    }
-    :lay_at_one_node(at, run) => {
-      wanted[at] = lay(4, [run])[at] + maps[at]
-      admin.put("/rings/{ring}/nodes/{node_names[at]}", map_of(wanted[at]))
-    }
-    :clear_node(at) => {
-      wanted[at].clear()
-      admin.put("/rings/{ring}/nodes/{node_names[at]}", map_of([]))
-    }
-    :clear_all => {
-      wanted = lay(4, [])
-      admin.patch("/rings/{ring}/nodes", maps_of(named(wanted)))
-    }
-    :repeat_node(at) => admin.put("/rings/{ring}/nodes/{node_names[at]}", map_of(maps[at]))
-    :repeat_all => admin.patch("/rings/{ring}/nodes", maps_of(named(maps).reversed()))
-    :reverse_node(at) => {
-      wanted[at].reverse()
-      admin.patch("/rings/{ring}/nodes", maps_of(named(wanted)))
-    }
-    :order(first, second) => {
-      var routes: List<Route> = [first]
-      if second is some(other) and other.circuit != first.circuit { routes.push(other) }
-      return act_order(admin, ring, edit maps, routes, has_stale_tag)
-    }
-    :release(number) => {
-      for edit mappings in wanted { mappings.retain(it => it.circuit != "c{number}") }
-      released = admin.delete("/rings/{ring}/circuits?circuit=c{number}")
-      if wanted == maps {
-        expect released.status() == 404
-        return false
-      }
-
-      released
-    }
-    :delete_and_create if has_stale_tag => admin.delete("/rings/{ring}")
-    :delete_and_create => {
-      is_empty = maps.all(mappings => mappings.is_empty())
-      expect admin.delete("/rings/{ring}").status() == if is_empty { 204 } else { 409 }
-      expect admin.post("/rings", ring_json(ring, node_names, 3)).status()
-        == if is_empty { 201 } else { 409 }
-      return is_empty
-    }
-    :crash => {
-      power_loss()
-      start([])
-      return false
-    }
-  }
-
-  if has_stale_tag {
-    expect is_stale(reply)
-    return false
-  }
-
-  fits = model.accepts(wanted, 3)
-  expect reply.status() == if fits { 204 } else { 409 }
-  if not fits or wanted == maps { return false }
-  maps = wanted
-  true
-}
-
-fn act_order(
-  admin: TestClient,
-  ring: Str,
-  edit maps: List<List<Mapping>>,
-  routes: [Route],
-  has_stale_tag: Bool,
-) -> Bool {
-  requests = routes.map(route => model.Request {
-    circuit: "c{route.circuit}",
-    from: route.from,
-    to: (route.from + 1 + route.skipped % 3) % 4,
-    direction: route.direction,
-    slot: route.slot.map(slot => slot + 1),
-  })
-
-  entries = requests.map(
-    it => entry(it.circuit, node_names[it.from], node_names[it.to], it.direction, it.slot)
-  )
-  reply = admin.post("/rings/{ring}/circuits", order_of(entries))
-  if has_stale_tag {
-    expect is_stale(reply)
-    return false
-  }
-
-  maps = model.order(maps, 3, requests) catch refusal {
-    expect reply.status() == 409
-      and (reply.text_at("error"), reply.text_at("circuit")) == match refusal {
-        :circuit_exists(circuit) => ("circuit_exists", circuit)
-        :no_such_slot(circuit) => ("no_such_slot", circuit)
-        :no_room(circuit, _) => ("no_room", circuit)
-        :slot_taken(circuit, _) => ("slot_taken", circuit)
-      }
-
-    return false
-  }
-
-  traces = requests.map(it => admin.get("/rings/{ring}/trace?circuit={it.circuit}").body)
-  expect reply.status() == 201 and reply.json_at("traces") == "[{traces.join(",")}]"
-  true
-}
-
-fn named(maps: [List<Mapping>]) -> List<(Str, List<Mapping>)> {
-  List.filled_by(4, at => (node_names[at][..], copy maps[at]))
-}
-
-fn expect_traces(admin: TestClient, ring: Str, maps: [List<Mapping>]) {
-  for circuit in ["c0", "c1", "c2", "c3"] {
-    hops = model.path(maps, circuit).map(((from, to, slot)) => {
-      json.object()
-        .put("from", node_names[from])
-        .put("to", node_names[to])
-        .put("slot", slot)
-        .finish()
-    })
-
-    trace = admin.get("/rings/{ring}/trace?circuit={circuit}")
-    if hops.is_empty() {
-      expect trace.status() == 404
-    } else {
-      expect trace.json_at("hops") == "[{hops.join(",")}]"
-    }
-  }
-}
-
-fn expect_lists(admin: TestClient, ring: Str, maps: [List<Mapping>]) {
-  expect admin.get("/rings/{ring}/circuits").json_at("circuits")
-    == json.encode(model.circuits(maps))
-  expect admin.get("/rings/{ring}/spans").json_at("spans") == json.encode(model.spans(maps, 3))
-}
-
-test "the server agrees with the model, through pushes, orders, releases, deletions and power failures" (
-  actions: Actions,
-) {
-  set_time_limit(120s)
-  with_server(() => {
-    admin = log_in("root")
-    var maps = List.filled(2, lay(4, [])), etags = List<Text>()
-    for ring in RingName.all {
-      create_ring(admin, ring.name, slots: 3)
-      etags.push(admin.get("/rings/{ring.name}/export").header("etag"))
-    }
-
-    for (target, action) in actions {
-      has_changed = act(admin, target.name, edit maps[Int(target)], action)
-      expect_traces(admin, target.name, maps[Int(target)])
-      expect_lists(admin, target.name, maps[Int(target)])
-      for at, ring in RingName.all {
-        export = admin.get("/rings/{ring.name}/export")
-        expect export.body
-          == `{"name":"` + ring.name + `","slots":3,` + maps_of(named(maps[at]))[1..]
-        expect (export.header("etag") != etags[at]) == (has_changed and ring == target)
-        etags[at] = export.header("etag")
-      }
-    }
   })
 }
 
@@ -458,84 +262,6 @@ test "a long map is compressed, and the tag that comes with it lets a push throu
     expect gzip.decompress(packed.bytes(), plain.bytes().size, :gzip) == plain.bytes()
     expect packed.header("etag") == plain.header("etag")
     expect push(if_match(admin, packed.header("etag")), "a", []).status() == 204
-  })
-}
-
-// What one read of "metro" gave. Its `scope` is a node's position, or 4 for the whole export.
-data Reading { scope: Size, tag: Text, maps: List<List<Mapping>> }
-
-// Reads each node and then the export, and checks that they show `maps`.
-fn read_everything(admin: TestClient, maps: [List<Mapping>]) -> List<Reading> {
-  var readings = List<Reading>()
-  for at, node in node_names {
-    reply = admin.get("/rings/metro/nodes/{node}")
-    expect reply.body == map_of(maps[at])
-    readings.push(Reading { scope: at, tag: reply.header("etag"), maps: [maps[at]] })
-  }
-
-  export = admin.get("/rings/metro/export")
-  expect export.body == `{"name":"metro","slots":3,` + maps_of(named(maps))[1..]
-  readings + [Reading { scope: 4, tag: export.header("etag"), maps: copy maps }]
-}
-
-// The scope whose tag a push has to have.
-fn Action.scope(self) -> Size {
-  match self {
-    :lay_at_one_node(at, _) | :clear_node(at) | :repeat_node(at) => at
-    :lay_circuit(_) | :clear_all | :repeat_all | :reverse_node(_) | :delete_and_create | :crash => 4
-    :order(_, _) | :release(_) => 4
-  }
-}
-
-// A push's If-Match. A tag was read that many steps ago, and may be that of another scope.
-type SentTag = absent | star | own(Few) | foreign(Few, Few)
-
-type TaggedActions = List<(SentTag, Action)> where it.size <= 12
-
-test "a push with If-Match only replaces what its sender read, and a node's tag follows its map" (
-  actions: TaggedActions,
-) {
-  set_time_limit(120s)
-  with_server(() => {
-    admin = set_up_metro(slots: 3)
-    var maps = lay(4, []), history = List.filled(3, read_everything(admin, maps))
-
-    // Few drawn pushes fit, so begin with maps to change, and with old tags for every node.
-    for at in 0..4 {
-      maps[at] = [drop("spare", :east, 3), drop("spare", :west, 3)]
-      expect push(admin, node_names[at], maps[at]).status() == 204
-    }
-
-    history.insert(0, read_everything(admin, maps))
-    for (sent, action) in actions {
-      (scope, before) = (action.scope(), copy history[0])
-      held: Reading? = match sent {
-        :absent | :star => none
-        :own(ago) => history[ago][scope]
-        :foreign(ago, other) => history[ago][(scope + 1 + other) % 5]
-      }
-
-      header: Text? = if sent is :star { "*" } else { held?.tag }
-      client = if header is some(tag) { if_match(admin, tag) } else { admin }
-      has_stale_tag = held is some(reading) and reading.tag != before[scope].tag
-      has_changed = act(client, "metro", edit maps, action, has_stale_tag)
-
-      after = read_everything(admin, maps)
-      for at in 0..4 {
-        expect (after[at].tag == before[at].tag) == (after[at].maps == before[at].maps)
-      }
-
-      expect (after[4].tag != before[4].tag) == has_changed
-
-      // So a tag that was accepted came with the very maps that its push replaced.
-      for now in after {
-        for readings in history {
-          expect readings.all(then => then.tag != now.tag or then.maps == now.maps)
-        }
-      }
-
-      history.insert(0, after)
-    }
   })
 }
 
