@@ -1,11 +1,11 @@
 // Pushing nodes' maps.
 import tasks
-import server/scenarios
+import server/scenarios { power_loss, start }
 import ../main { with_server }
 import ../ring { Mapping }
 import ../samples { add, drop, through }
 import ./calls { a_to_c, map_of, push, push_all, push_drop, stored_maps }
-import ./setup { set_up_metro }
+import ./setup { both_adds, set_up_drops, set_up_metro }
 
 with scenarios
 
@@ -154,5 +154,31 @@ test "whatever fails, a push is kept whole or not at all, and is kept if it was 
     reply = simulate(() => push_all(admin, a_to_c("y", 8)))
     stored = stored_maps(admin)
     expect stored == after or (stored == before and reply.end is not :status(204))
+  })
+}
+
+test "a push that finds its map already there is only acknowledged once that map is safe" {
+  with_server(() => {
+    admin = set_up_drops()
+    replies = simulate(() => tasks.map_index(2, _ => push(admin, "a", both_adds())))
+    power_loss()
+    start([])
+    if replies.any(reply => reply.end is :status(204)) {
+      expect admin.get("/rings/metro/nodes/a").body == map_of(both_adds())
+    }
+  })
+}
+
+test "a push that changed nothing isn't done again when it's retried with its idempotency key" {
+  with_server(() => {
+    admin = set_up_drops()
+    script = admin.with_header("idempotency-key", "one-push-sent-twice")
+    first = push(script, "a", [])
+    expect push(admin, "a", both_adds()).status() == 204
+
+    // Its tag is that of the map that it sent, so it can't lead to a push over the newer one.
+    retry = push(script, "a", [])
+    expect retry.status() == 204 and retry.header("etag") == first.header("etag")
+    expect admin.get("/rings/metro/nodes/a").body == map_of(both_adds())
   })
 }

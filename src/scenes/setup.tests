@@ -1,8 +1,9 @@
 // The people, keys and rings that scenes begin with.
 import json
 import server/scenarios { TestClient, anonymous, as_user }
-import ../samples { drop }
-import ./calls { push, request_key, ring_json }
+import ../ring { Mapping }
+import ../samples { add, drop }
+import ./calls { built, entry, order, push, request_key, ring_json, tag_of }
 
 pub fn log_in(name: Str) -> TestClient {
   as_user(name)
@@ -60,4 +61,26 @@ pub fn set_up_large_metro() -> TestClient {
   drops = List.filled_by(3_000, at => drop(at.zero_pad(100), :east, at + 1))
   expect push(admin, "a", drops).status() == 204
   admin
+}
+
+pub fn both_adds() -> List<Mapping> { [add("bank-1", :east, 1), add("shop-2", :east, 2)] }
+pub fn both_drops() -> List<Mapping> { [drop("bank-1", :east, 1), drop("shop-2", :east, 2)] }
+
+// It has three nodes, and b has both drops.
+pub fn set_up_drops() -> TestClient {
+  admin = set_up_metro(["a", "b", "c"])
+  expect push(admin, "b", both_drops()).status() == 204
+  admin
+}
+
+// These names are alike in a URL.
+pub const lookalikes: List<Text> = ["AT", "AT&T", "A B", "A+B"]
+
+// The lookalikes go from a to b, in slots 1 to 4. This also returns the tag of the empty export.
+pub fn set_up_lookalikes() -> (TestClient, Text) {
+  admin = set_up_metro(slots: 8)
+  empty_tag = tag_of(admin, "export")
+  expect built(order(admin, lookalikes.map(name => entry(name, "a", "b"))))
+    == "east 1, east 2, east 3, east 4"
+  (admin, empty_tag)
 }
