@@ -5,7 +5,7 @@ import json
 import tasks
 import server/access_test { Customer }
 import server/request_search
-import server/scenarios { Reply, TestClient, anonymous, kill, start }
+import server/scenarios { Reply, anonymous, kill, start }
 import server/two_worlds
 import ./ring { Mapping }
 import ./samples { add, drop, through }
@@ -14,8 +14,8 @@ import ./scenes/calls {
   push, push_all, release, revalidate, stored_mappings, stored_maps, tag_of,
 }
 import ./scenes/setup {
-  create_ring, hire, log_in, metro, new_script, node_names, set_up_large_metro, set_up_lookalikes,
-  set_up_metro, set_up_small_metro,
+  create_ring, hire, log_in, metro, new_script, node_names, set_up_busy_metro, set_up_large_metro,
+  set_up_lookalikes, set_up_metro, set_up_small_metro, undo_add,
 }
 
 with scenarios
@@ -117,53 +117,62 @@ test "a release removes a circuit's mappings, fed or not, and the rest keep thei
   })
 }
 
-fn order_first_circuits(admin: TestClient) {
-  tag_of_d = tag_of(admin, "nodes/d")
-  bank = order(admin, [entry("bank-1", "a", "c")])
-  expect built(bank) == "east 2 2"
-  expect bank.body == `{"traces":[` + admin.get("/rings/metro/trace?circuit=bank-1").body + "]}"
-  expect stored_maps(admin)[1] == map_of([drop("spare", :east, 1), through("bank-1", :east, 2, 2)])
-  expect tag_of(admin, "nodes/d") == tag_of_d
-  expect built(order(admin, [entry("shop-out", "a", "d"), entry("shop-back", "d", "a")]))
-    == "west 1, east 1"
-
-  expect push(admin, "c", [drop("bank-1", :east, 2), drop("spare", :east, 3)]).status() == 204
-  expect built(order(admin, [entry("tv", "a", "d", :east)])) == "east 3 1 1"
-
-  tag = tag_of(admin, "export")
-  refused = order(admin, [entry("fine", "c", "d"), entry("x", "a", "c", :east)])
-  expect refused.status() == 409 and refused.text_at("error") == "no_room"
-  expect refused.text_at("circuit") == "x"
-  expect refused.json_at("full") == `[{"from":"a","to":"b","direction":"east"}]`
-  expect admin.get("/rings/metro/trace?circuit=fine").status() == 404
-  expect tag_of(admin, "export") == tag
-
-  expect built(order(admin, [entry("x", "a", "c")])) == "west 2 2"
-  expect order(admin, [entry("spare", "c", "d")]).body
-    == `{"error":"circuit_exists","message":"a mapping already has that name","circuit":"spare"}`
-  expect is_stale(order(if_match(admin, tag), [entry("spare", "c", "d")]))
-  expect order(admin, [entry("new", "a", "a")]).status() == 400
-  expect order(admin, [entry("new", "a", "z")]).status() == 404
-}
-
-// Goes on from `order_first_circuits`, until a has no free slot, and then takes bank-1's add away.
-fn fill_up_and_undo_an_add(admin: TestClient) {
-  expect built(order(admin, [entry("y", "a", "b")])) == "west 3 3 3"
-  refused = order(admin, [entry("z", "a", "b")])
-  expect refused.status() == 409 and refused.text_at("error") == "no_room"
-  expect refused.json_at("full")
-    == `[{"from":"a","to":"b","direction":"east"},{"from":"a","to":"d","direction":"west"}]`
-
-  mappings = stored_mappings(admin, "a")
-  expect push(admin, "a", mappings.filter(it => it.circuit != "bank-1")).status() == 204
-}
-
-test "circuits are ordered until spans are full, and a release makes room again" {
+test "circuits are ordered the shorter way, on free slots, until a span is full" {
   with_server(() => {
     admin = set_up_small_metro()
-    order_first_circuits(admin)
+    tag_of_d = tag_of(admin, "nodes/d")
+    bank = order(admin, [entry("bank-1", "a", "c")])
+    expect built(bank) == "east 2 2"
+    expect bank.body == `{"traces":[` + admin.get("/rings/metro/trace?circuit=bank-1").body + "]}"
+    expect stored_maps(admin)[1]
+      == map_of([drop("spare", :east, 1), through("bank-1", :east, 2, 2)])
+    expect tag_of(admin, "nodes/d") == tag_of_d
+    expect built(order(admin, [entry("shop-out", "a", "d"), entry("shop-back", "d", "a")]))
+      == "west 1, east 1"
+
+    expect push(admin, "c", [drop("bank-1", :east, 2), drop("spare", :east, 3)]).status() == 204
+    expect built(order(admin, [entry("tv", "a", "d", :east)])) == "east 3 1 1"
+
+    tag = tag_of(admin, "export")
+    refused = order(admin, [entry("fine", "c", "d"), entry("x", "a", "c", :east)])
+    expect unbuilt(refused) == "no_room x"
+    expect refused.json_at("full") == `[{"from":"a","to":"b","direction":"east"}]`
+    expect admin.get("/rings/metro/trace?circuit=fine").status() == 404
+    expect tag_of(admin, "export") == tag
+    expect built(order(admin, [entry("x", "a", "c")])) == "west 2 2"
+  })
+}
+
+test "a circuit goes the long way round if it has to, and no_room names a full span on each way" {
+  with_server(() => {
+    admin = set_up_busy_metro()
+    expect built(order(admin, [entry("y", "a", "b")])) == "west 3 3 3"
+    refused = order(admin, [entry("z", "a", "b")])
+    expect unbuilt(refused) == "no_room z"
+    expect refused.json_at("full")
+      == `[{"from":"a","to":"b","direction":"east"},{"from":"a","to":"d","direction":"west"}]`
+  })
+}
+
+test "a circuit needs a name that no mapping has, and two different nodes of the ring" {
+  with_server(() => {
+    admin = set_up_small_metro()
+    old_tag = tag_of(admin, "export")
+    expect order(admin, [entry("x", "a", "c")]).status() == 201
+    expect order(admin, [entry("spare", "c", "d")]).body
+      == `{"error":"circuit_exists","message":"a mapping already has that name","circuit":"spare"}`
+    expect is_stale(order(if_match(admin, old_tag), [entry("spare", "c", "d")]))
+    expect order(admin, [entry("new", "a", "a")]).status() == 400
+    expect order(admin, [entry("new", "a", "z")]).status() == 404
+  })
+}
+
+test "a release makes room on a full span, and outlasts a crash" {
+  with_server(() => {
+    admin = set_up_busy_metro()
     (old_tag, tv) = (tag_of(admin, "export"), admin.get("/rings/metro/trace?circuit=tv").body)
-    fill_up_and_undo_an_add(admin)
+    expect order(admin, [entry("y", "a", "b")]).status() == 201
+    undo_add(admin, "bank-1")
 
     expect is_stale(release(if_match(admin, old_tag), "bank-1"))
     expect release(admin, "bank-1").status() == 204 and release(admin, "bank-1").status() == 404
@@ -173,18 +182,7 @@ test "circuits are ordered until spans are full, and a release makes room again"
     export = admin.get("/rings/metro/export")
     expect not export.contains("bank-1") and not export.contains("spare")
     expect admin.get("/rings/metro/trace?circuit=tv").body == tv
-
-    create_ring(admin, "rural")
-    (outsider, z) = (new_script(admin, "rural").0, entry("z", "a", "c", :east))
-    expect order(outsider, [z]).status() == 403 and release(outsider, "tv").status() == 403
-    (script, _) = new_script(admin, "metro")
-    for path in list_paths {
-      expect outsider.get("/rings/metro/{path}").status() == 403
-      expect script.get("/rings/metro/{path}").status() == 200
-      expect admin.get("/rings/other/{path}").status() == 404
-    }
-
-    expect built(order(script, [z])) == "east 2 2"
+    expect built(order(admin, [entry("z", "a", "c", :east)])) == "east 2 2"
   })
 }
 
@@ -232,8 +230,7 @@ test "twenty orders at once share out ten slots, and none is given twice" {
 
 test "the lists show which circuits are half built, and which spans are filling up" {
   with_server(() => {
-    admin = set_up_small_metro()
-    order_first_circuits(admin)
+    admin = set_up_busy_metro()
     expect admin.get("/rings/metro/circuits.csv").body
       == "\u{feff}circuit,direction,added_at,dropped_at,spans,unfed\r\n"
         + "bank-1,east,a,c,2,0\r\n"
@@ -258,7 +255,8 @@ test "the lists show which circuits are half built, and which spans are filling 
       path => tag_of(admin, path) == tag and revalidate(admin, path, tag) == 304
     )
 
-    fill_up_and_undo_an_add(admin)
+    expect order(admin, [entry("y", "a", "b")]).status() == 201
+    undo_add(admin, "bank-1")
     expect list_paths.all(path => revalidate(admin, path, tag) == 200)
     expect admin.get("/rings/metro/circuits").json_at("circuits.0")
       == `{"circuit":"bank-1","spans":0,"unfed":2}`

@@ -2,8 +2,11 @@
 import tasks
 import server/scenarios { anonymous, as_user, wait }
 import ../main { with_server }
-import ./calls { a_to_c, map_of, maps_of, push, push_all, request_key, stored_maps }
-import ./setup { create_ring, hire, log_in, metro, new_script, set_up_metro }
+import ./calls {
+  a_to_c, built, entry, list_paths, map_of, maps_of, order, push, push_all, release, request_key,
+  stored_maps,
+}
+import ./setup { create_ring, hire, log_in, metro, new_script, set_up_busy_metro, set_up_metro }
 
 with scenarios
 
@@ -29,6 +32,25 @@ test "a key reads and pushes to its own ring, and does nothing else" {
 
     expect script.delete("/rings/metro").status() == 401
     expect request_key(script, "metro").status() == 401
+  })
+}
+
+test "a key orders, releases and lists circuits only on its own ring" {
+  with_server(() => {
+    admin = set_up_busy_metro()
+    create_ring(admin, "rural")
+    ((script, _), (outsider, _)) = (new_script(admin, "metro"), new_script(admin, "rural"))
+    expect release(script, "bank-1").status() == 204
+
+    z = entry("z", "a", "c", :east)
+    expect order(outsider, [z]).status() == 403 and release(outsider, "tv").status() == 403
+    for path in list_paths {
+      expect outsider.get("/rings/metro/{path}").status() == 403
+      expect script.get("/rings/metro/{path}").status() == 200
+      expect admin.get("/rings/other/{path}").status() == 404
+    }
+
+    expect built(order(script, [z])) == "east 2 2"
   })
 }
 

@@ -3,7 +3,7 @@ import json
 import server/scenarios { TestClient, anonymous, as_user }
 import ../ring { Mapping }
 import ../samples { add, drop }
-import ./calls { built, entry, order, push, request_key, ring_json, tag_of }
+import ./calls { built, entry, order, push, request_key, ring_json, stored_mappings, tag_of }
 
 pub fn log_in(name: Str) -> TestClient {
   as_user(name)
@@ -53,6 +53,22 @@ pub fn set_up_small_metro() -> TestClient {
   admin = set_up_metro(slots: 3)
   expect push(admin, "b", [drop("spare", :east, 1)]).status() == 204
   admin
+}
+
+// The small ring, with five circuits and a second spare. Only one slot from a is free, to the west.
+pub fn set_up_busy_metro() -> TestClient {
+  admin = set_up_small_metro()
+  first = [entry("bank-1", "a", "c"), entry("shop-out", "a", "d"), entry("shop-back", "d", "a")]
+  expect order(admin, first).status() == 201
+  expect push(admin, "c", [drop("bank-1", :east, 2), drop("spare", :east, 3)]).status() == 204
+  expect order(admin, [entry("tv", "a", "d", :east), entry("x", "a", "c")]).status() == 201
+  admin
+}
+
+// Leaves the rest of a circuit from a unfed, as a script does that pushes an old map.
+pub fn undo_add(client: TestClient, circuit: Str) {
+  others = stored_mappings(client, "a").filter(mapping => mapping.circuit != circuit)
+  expect push(client, "a", others).status() == 204
 }
 
 // Node a has enough drops to be compressed, and to fill a slow link's buffer several times.
