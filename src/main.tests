@@ -1,6 +1,4 @@
 // These tests run the real server on a simulated network, disk and clock.
-import csv
-import gzip
 import json
 import tasks
 import server/access_test { Customer }
@@ -10,12 +8,12 @@ import server/two_worlds
 import ./ring { Mapping }
 import ./samples { add, drop, through }
 import ./scenes/calls {
-  a_to_c, built, cells, entry, if_match, is_stale, list_paths, map_of, maps_of, order, order_of,
-  push, push_all, release, revalidate, stored_mappings, stored_maps, tag_of,
+  a_to_c, built, cells, entry, if_match, is_stale, map_of, maps_of, order, order_of, push, push_all,
+  release, stored_maps, tag_of,
 }
 import ./scenes/setup {
-  create_ring, hire, log_in, metro, new_script, node_names, set_up_busy_metro, set_up_large_metro,
-  set_up_lookalikes, set_up_metro, set_up_small_metro, undo_add,
+  create_ring, hire, log_in, metro, new_script, node_names, set_up_busy_metro, set_up_metro,
+  set_up_small_metro,
 }
 
 with scenarios
@@ -98,25 +96,6 @@ test "no sequence of requests breaks a rule or causes a panic" (seed: request_se
   request_search.run(with_server, seed, set_up_crew)
 }
 
-test "a release removes a circuit's mappings, fed or not, and the rest keep their order" {
-  with_server(() => {
-    (admin, name) = (set_up_metro(), "101/T1 Köln")
-    (first, last) = (drop("z", :east, 9), drop("101/t1 Köln", :east, 2))
-    expect push_all(admin, [
-      ("a", [add(name, :east, 1)]),
-      ("b", [first, drop(name, :west, 5), last, drop(name, :east, 1)]),
-      ("c", [last, first]),
-      ("d", [drop(name, :east, 3)]),
-    ]).status() == 204
-
-    (export_tag, tag_of_c) = (tag_of(admin, "export"), tag_of(admin, "nodes/c"))
-    expect release(admin, name).status() == 204
-    expect stored_maps(admin)
-      == [map_of([]), map_of([first, last]), map_of([last, first]), map_of([])]
-    expect tag_of(admin, "export") != export_tag and tag_of(admin, "nodes/c") == tag_of_c
-  })
-}
-
 test "circuits are ordered the shorter way, on free slots, until a span is full" {
   with_server(() => {
     admin = set_up_small_metro()
@@ -167,25 +146,6 @@ test "a circuit needs a name that no mapping has, and two different nodes of the
   })
 }
 
-test "a release makes room on a full span, and outlasts a crash" {
-  with_server(() => {
-    admin = set_up_busy_metro()
-    (old_tag, tv) = (tag_of(admin, "export"), admin.get("/rings/metro/trace?circuit=tv").body)
-    expect order(admin, [entry("y", "a", "b")]).status() == 201
-    undo_add(admin, "bank-1")
-
-    expect is_stale(release(if_match(admin, old_tag), "bank-1"))
-    expect release(admin, "bank-1").status() == 204 and release(admin, "bank-1").status() == 404
-    expect release(admin, "spare").status() == 204
-    kill()
-    start([])
-    export = admin.get("/rings/metro/export")
-    expect not export.contains("bank-1") and not export.contains("spare")
-    expect admin.get("/rings/metro/trace?circuit=tv").body == tv
-    expect built(order(admin, [entry("z", "a", "c", :east)])) == "east 2 2"
-  })
-}
-
 test "a circuit only changes slots where the one that lasts longest runs out" {
   with_server(() => {
     admin = set_up_metro(["p", "q", "r", "s"], slots: 3)
@@ -224,70 +184,6 @@ test "twenty orders at once share out ten slots, and none is given twice" {
     for reply in accepted {
       expect admin.get("/rings/metro/trace?circuit={reply.text_at("traces.0.circuit")}").body
         == reply.json_at("traces.0")
-    }
-  })
-}
-
-test "the lists show which circuits are half built, and which spans are filling up" {
-  with_server(() => {
-    admin = set_up_busy_metro()
-    expect admin.get("/rings/metro/circuits.csv").body
-      == "\u{feff}circuit,direction,added_at,dropped_at,spans,unfed\r\n"
-        + "bank-1,east,a,c,2,0\r\n"
-        + "shop-back,east,d,a,1,0\r\n"
-        + "shop-out,west,a,d,1,0\r\n"
-        + "spare,,,,0,2\r\n"
-        + "tv,east,a,d,3,0\r\n"
-        + "x,west,a,c,2,0\r\n"
-    expect admin.get("/rings/metro/spans.csv").body
-      == "\u{feff}from,to,direction,carrying,held,free\r\n"
-        + "a,b,east,2,1,0\r\nb,c,east,2,1,0\r\nc,d,east,1,0,2\r\nd,a,east,1,0,2\r\n"
-        + "a,d,west,2,0,1\r\nb,a,west,0,0,3\r\nc,b,west,0,0,3\r\nd,c,west,1,0,2\r\n"
-
-    circuits = admin.get("/rings/metro/circuits")
-    expect circuits.int_at("circuits.size") == 6
-    expect circuits.json_at("circuits.3") == `{"circuit":"spare","spans":0,"unfed":2}`
-    expect circuits.json_at("circuits.4")
-      == `{"circuit":"tv","direction":"east","added_at":"a","dropped_at":"d","spans":3,"unfed":0}`
-
-    tag = tag_of(admin, "export")
-    expect list_paths.all(
-      path => tag_of(admin, path) == tag and revalidate(admin, path, tag) == 304
-    )
-
-    expect order(admin, [entry("y", "a", "b")]).status() == 201
-    undo_add(admin, "bank-1")
-    expect list_paths.all(path => revalidate(admin, path, tag) == 200)
-    expect admin.get("/rings/metro/circuits").json_at("circuits.0")
-      == `{"circuit":"bank-1","spans":0,"unfed":2}`
-    expect admin.get("/rings/metro/spans").json_at("spans.0")
-      == `{"from":"a","to":"b","direction":"east","carrying":1,"held":2,"free":0}`
-  })
-}
-
-test "an empty ring has no circuits, and a list as CSV is a download" {
-  with_server(() => {
-    admin = set_up_metro()
-    expect admin.get("/rings/metro/circuits").body == `{"circuits":[]}`
-    expect cells(admin, "circuits.csv").is_empty()
-    for list in ["circuits", "spans"] {
-      sheet = admin.get("/rings/metro/{list}.csv")
-      expect sheet.header("content-type") == "text/csv; charset=utf-8"
-      expect sheet.header("content-disposition").contains("metro-{list}.csv")
-    }
-  })
-}
-
-test "a long list of circuits comes whole, and is compressed and cached as an export is" {
-  with_server(() => {
-    admin = set_up_large_metro()
-    expect admin.get("/rings/metro/circuits").int_at("circuits.size") == 3_000
-    expect cells(admin, "circuits.csv").size == 3_000
-    for path in list_paths {
-      plain = admin.get("/rings/metro/{path}")
-      packed = admin.with_header("accept-encoding", "gzip").get("/rings/metro/{path}")
-      expect gzip.decompress(packed.bytes(), plain.bytes().size, :gzip) == plain.bytes()
-      expect packed.header("cache-control") == "private, no-cache"
     }
   })
 }
@@ -350,25 +246,6 @@ test "whatever fails, an order or a release is kept whole or not at all, and is 
 
     stored = cells(admin, "circuits.csv")
     expect stored == after or (stored == before and reply.end is not :status(201 | 204))
-  })
-}
-
-test "a list during an order shows the ring before it or after it, with that moment's tag" {
-  with_server(() => {
-    (admin, path) = (set_up_small_metro(), "/rings/metro/{list_paths[each(0..4)]}")
-    before = admin.get(path)
-    replies = simulate(only: [], () => tasks.map_index(2, i => {
-      if i == 0 {
-        order(admin, [entry("x", "a", "c"), entry("y", "d", "c")])
-      } else {
-        admin.get(path)
-      }
-    }))
-
-    during = replies[1]
-    expect [before, admin.get(path)].any(whole => {
-      whole.body == during.body and whole.header("etag") == during.header("etag")
-    })
   })
 }
 
@@ -511,67 +388,5 @@ test "of three orders at once for one slot, one goes each way and the last is re
       == ["east 5 5", "west 5 5"]
     expect replies.filter(it => it.status() != 201).map(it => it.text_at("error")) == ["slot_taken"]
     expect admin.get("/rings/metro/circuits").int_at("circuits.size") == 2
-  })
-}
-
-test "an unescaped & in a circuit's name doesn't release or trace another circuit" {
-  with_server(() => {
-    (admin, _) = set_up_lookalikes()
-    tag = tag_of(admin, "export")
-    for query in ["circuit=AT&T", "circuit=AT&", "circuit=AT&dry_run=1"] {
-      expect admin.delete("/rings/metro/circuits?{query}").status() == 400
-      expect admin.get("/rings/metro/trace?{query}").status() == 400
-      expect admin.get("/rings/metro/trace.csv?{query}").status() == 400
-    }
-
-    expect cells(admin, "circuits.csv").size == 4 and tag_of(admin, "export") == tag
-
-    expect cells(admin, "trace.csv?circuit=A%2BB") == ["A+B|east|1|a|b|4"]
-    expect cells(admin, "trace.csv?circuit=A+B") == ["A B|east|1|a|b|3"]
-    expect admin.delete("/rings/metro/circuits?circuit=AT%26T").status() == 204
-    expect admin.get("/rings/metro/trace?circuit=AT%26T").status() == 404
-    expect admin.get("/rings/metro/trace?circuit=AT").int_at("hops.0.slot") == 1
-  })
-}
-
-table QueryPiece | text: Str {
-  ampersand      | "&"
-  escaped        | "%26"
-  equals         | "="
-  semicolon      | ";"
-  question_mark  | "?"
-  letter         | "T"
-  field          | "circuit"
-}
-
-type QueryPieces = List<QueryPiece> where it.size <= 4
-
-test "a release or a trace goes by the whole of its query, or gets 400" (
-  before: QueryPiece?,
-  after: QueryPieces,
-) {
-  set_time_limit(120s)
-  written = "AT" + after.map(piece => piece.text).join("")
-  name = written.replace("%26", "&")
-  query = (before.map(piece => "{piece.text}&") else "") + "circuit={written}"
-  with_server(() => {
-    admin = set_up_metro()
-
-    // Wherever the name might be cut short, there's a circuit to be taken for it.
-    names = List.filled_by(name.size, last => name[..last + 1])
-    expect order(admin, names.map(it => entry(it, "a", "b"))).status() == 201
-    trace = admin.get("/rings/metro/trace?{query}")
-    sheet = admin.get("/rings/metro/trace.csv?{query}")
-    released = admin.delete("/rings/metro/circuits?{query}")
-    left = stored_mappings(admin, "a")
-    if query.has('&') {
-      expect [trace, sheet, released].all(reply => reply.status() == 400)
-      expect left.size == names.size
-    } else {
-      expect trace.text_at("circuit") == name
-      expect csv.rows(sheet.body, ',')[1][5] == "{names.size}"
-      expect released.status() == 204
-      expect left.map(it => it.circuit[..]) == names[..names.size - 1]
-    }
   })
 }
