@@ -26,8 +26,7 @@ pub fn accepts(maps: [List<Mapping>], slots: Int) -> Bool {
 
 fn arrives(maps: [List<Mapping>], visited: [Int], mapping: Mapping) -> Bool {
   if mapping.kind is :drop { return true }
-  step = if mapping.direction is :east { 1 } else { -1 }
-  next = (visited[visited.size - 1] + step).floor_mod(maps.size)
+  next = next_node(maps.size, visited[visited.size - 1], mapping.direction)
   not visited.has(next) and maps[next].any(other => {
     other.direction == mapping.direction
       and other.in_slot == mapping.out_slot
@@ -49,7 +48,7 @@ pub fn path(maps: [List<Mapping>], circuit: Str) -> List<(Int, Int, Int)> {
 
 fn path_from(maps: [List<Mapping>], at: Int, mapping: Mapping) -> List<(Int, Int, Int)> {
   slot = mapping.out_slot else return []
-  next = (at + if mapping.direction is :east { 1 } else { -1 }).floor_mod(maps.size)
+  next = next_node(maps.size, at, mapping.direction)
   receivers = maps[next].filter(it => it.direction == mapping.direction and it.in_slot == slot)
   List.filled(1, (at, next, Int(slot))) + path_from(maps, next, receivers[0])
 }

@@ -1,5 +1,5 @@
 import ./model
-import ./samples { Few, Run, add, drop, lay_soundly, maps_in, ring_of, through }
+import ./samples { DrawnEntry, Few, Run, add, drop, lay_soundly, maps_in, ring_of, through }
 import ./tracing
 import ./wiring
 
@@ -24,9 +24,6 @@ test "the first entry that can't be built is blamed, and for its name before its
     Span { from: "a", to: "b", direction: :east },
   ])
 }
-
-// An entry of an order. A `reused` name is one that a Run may have, and `slot` counts from 0.
-data Drawn { reused: Few?, from: Few, skipped: Few, direction: Direction?, slot: Few? }
 
 fn named_spans(names: [Name], spans: [(Int, Int, Direction)]) -> List<Span> {
   spans.map(((from, to, direction)) => Span { from: names[from], to: names[to], direction })
@@ -72,19 +69,18 @@ test "agrees with the model, and gives the traces that the built ring does" (
   extra: Few,
   more_slots: Few,
   runs: List<Run>,
-  order: List<Drawn>,
+  order: List<(Few?, DrawnEntry)>,
   has_slots: Bool,
 ) {
   size = 2 + extra
   ring = lay_soundly(size, 1 + more_slots, runs)
   var requests = List<model.Request>()
-  for number, drawn in order {
-    circuit = if drawn.reused is some(name) and number % 4 == 3 { "c{name}" } else { "new{number}" }
+  for number, (reused, drawn) in order {
+    // A reused name is one that a Run may have.
+    circuit = if reused is some(name) and number % 4 == 3 { "c{name}" } else { "new{number}" }
     if requests.any(it => it.circuit == circuit) { continue }
-    from = drawn.from % size
-    to = (from + 1 + drawn.skipped % (size - 1)) % size
-    slot = if has_slots { drawn.slot.map(it => it + 1) } else { none }
-    requests.push(model.Request { circuit, from, to, direction: drawn.direction, slot })
+    entry = if has_slots { drawn } else { DrawnEntry { ..drawn, slot: none } }
+    requests.push(entry.request(circuit, size))
     expect_as_modelled(ring, requests)
   }
 }

@@ -1,5 +1,6 @@
-// Short ways to write mappings and rings in tests.
+// Short ways to write mappings, rings and orders in tests.
 import ./layout { Slot }
+import ./model
 import ./ring { Circuit, Direction, Mapping, Node, Ring }
 import ./wiring
 
@@ -53,17 +54,32 @@ pub fn lay(size: Size, runs: [Run]) -> List<List<Mapping>> {
   maps
 }
 
-// Lays those of the runs that leave the ring sound, with `slots` slots.
-pub fn lay_soundly(size: Size, slots: Slot, runs: [Run]) -> Ring {
+// Those of the runs that leave the ring sound, with `slots` slots, as each is laid in turn.
+pub fn sound_runs(size: Size, slots: Slot, runs: [Run]) -> List<Run> {
   var laid = List<Run>()
   for run in runs {
     wiring.check(Ring { ..ring_of(lay(size, laid + [run])), slots }) catch _ { continue }
     laid.push(run)
   }
 
-  Ring { ..ring_of(lay(size, laid)), slots }
+  laid
+}
+
+pub fn lay_soundly(size: Size, slots: Slot, runs: [Run]) -> Ring {
+  Ring { ..ring_of(lay(size, sound_runs(size, slots, runs))), slots }
 }
 
 pub fn maps_in(ring: Ring) -> List<List<Mapping>> {
   ring.nodes.map(node => copy node.mappings.value)
+}
+
+// An entry of an order, apart from its name. It ends at the node that's east of `from`, past
+// `skipped` others, and its `slot` counts from 0.
+pub data DrawnEntry { from: Few, skipped: Few, direction: Direction?, slot: Few? }
+
+// The entry for a ring of `size` nodes.
+pub fn DrawnEntry.request(self, circuit: Str, size: Size) -> model.Request {
+  from = @from % size
+  to = (from + 1 + @skipped % (size - 1)) % size
+  model.Request { circuit, from, to, direction: @direction, slot: @slot.map(slot => slot + 1) }
 }

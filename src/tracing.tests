@@ -1,4 +1,4 @@
-import ./samples { Few, Run, add, drop, lay, ring_of, through }
+import ./samples { Few, Run, add, drop, lay, ring_of, sound_runs, through }
 import ./wiring
 
 test "a trace gives the slot on every span, and ignores mappings that nothing feeds" {
@@ -27,12 +27,7 @@ test "a trace gives the slot on every span, and ignores mappings that nothing fe
 
 test "each circuit is traced along the slots that it was laid on" (extra: Few, runs: List<Run>) {
   size = 2 + extra
-  var laid = List<Run>()
-  for run in runs {
-    wiring.check(ring_of(lay(size, laid + [run]))) catch _ { continue }
-    laid.push(run)
-  }
-
+  laid = sound_runs(size, 9, runs)
   ring = ring_of(lay(size, laid))
   for run in laid.filter(run => run.is_added and not run.slots.is_empty()) {
     found = trace(ring, "c{run.circuit}") else panic("it was added")

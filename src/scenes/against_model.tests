@@ -3,8 +3,8 @@ import json
 import server/scenarios { TestClient, power_loss, start }
 import ../main { with_server }
 import ../model
-import ../ring { Direction, Mapping }
-import ../samples { Few, Run, drop, lay }
+import ../ring { Mapping }
+import ../samples { DrawnEntry, Few, Run, drop, lay }
 import ./calls {
   entry, if_match, is_stale, map_of, maps_of, order, order_of, push, release, ring_json,
 }
@@ -12,8 +12,8 @@ import ./setup { create_ring, log_in, metro, node_names, set_up_metro }
 
 with scenarios
 
-// An entry of an order, for one of the circuits that a Run may have. `slot` counts from 0.
-data Route { circuit: Few, from: Few, skipped: Few, direction: Direction?, slot: Few? }
+// An entry for one of the circuits that a Run may have.
+type NumberedEntry = (Few, DrawnEntry)
 
 type Action =
   | lay_circuit(Run)  // Pushes just the nodes that the run is added to.
@@ -23,7 +23,7 @@ type Action =
   | repeat_node(Few)
   | repeat_all
   | reverse_node(Few)  // Pushes every node, with that one's mappings in the other order.
-  | order(Route, Route?)
+  | order(NumberedEntry, NumberedEntry?)
   | release(Few)
   | delete_and_create
   | crash
@@ -68,9 +68,10 @@ fn act(
       admin.patch("/rings/{ring}/nodes", maps_of(named(wanted)))
     }
     :order(first, second) => {
-      var routes: List<Route> = [first]
-      if second is some(other) and other.circuit != first.circuit { routes.push(other) }
-      return act_order(admin, ring, edit maps, routes, has_stale_tag)
+      var drawn: List<NumberedEntry> = [first]
+      if second is some(other) and other.0 != first.0 { drawn.push(other) }
+      requests = drawn.map(((number, it)) => it.request("c{number}", 4))
+      return act_order(admin, ring, edit maps, requests, has_stale_tag)
     }
     :release(number) => {
       for edit mappings in wanted { mappings.retain(it => it.circuit != "c{number}") }
@@ -113,17 +114,9 @@ fn act_order(
   admin: TestClient,
   ring: Str,
   edit maps: List<List<Mapping>>,
-  routes: [Route],
+  requests: [model.Request],
   has_stale_tag: Bool,
 ) -> Bool {
-  requests = routes.map(route => model.Request {
-    circuit: "c{route.circuit}",
-    from: route.from,
-    to: (route.from + 1 + route.skipped % 3) % 4,
-    direction: route.direction,
-    slot: route.slot.map(slot => slot + 1),
-  })
-
   entries = requests.map(
     it => entry(it.circuit, node_names[it.from], node_names[it.to], it.direction, it.slot)
   )
