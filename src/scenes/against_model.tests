@@ -1,12 +1,12 @@
 // Takes drawn actions on the server and on the slow model, and compares the two after each.
 import json
-import server/scenarios { TestClient, power_loss, start }
+import server/scenarios { Reply, TestClient, power_loss, start }
 import ../main { with_server }
 import ../model
 import ../ring { Mapping }
 import ../samples { DrawnEntry, Few, Run, drop, lay }
 import ./calls {
-  entry, if_match, is_stale, map_of, maps_of, order, order_of, push, release, ring_json,
+  entry, if_match, is_stale, map_of, maps_of, order, order_of, push, release, ring_json, unbuilt,
 }
 import ./setup { create_ring, log_in, metro, node_names, set_up_metro }
 
@@ -28,119 +28,129 @@ type Action =
   | delete_and_create
   | crash
 
-fn named(maps: [List<Mapping>]) -> List<(Str, List<Mapping>)> {
-  List.filled_by(4, at => (node_names[at][..], copy maps[at]))
-}
+// What the model has for each of a ring's four nodes.
+type Maps = List<List<Mapping>>
 
-// Takes `action` on the server, and on `maps` if the model allows it. Returns whether that
-// changed a map, or made a new ring.
-fn act(
-  admin: TestClient,
-  ring: Str,
-  edit maps: List<List<Mapping>>,
-  action: Action,
-  has_stale_tag: Bool = false,
-) -> Bool {
-  var wanted = copy maps
-  reply = match action {
+// Someone who acts on a ring. Each kind of request has a method, which checks the reply against the
+// model, and brings `maps` up to date.
+data Actor { client: TestClient, ring: Text, has_stale_tag: Bool = false }
+
+// Returns whether `action` changed a map, or made a new ring.
+fn Actor.act(self, edit maps: Maps, action: Action) -> Bool {
+  before = copy maps
+  var is_new_ring = false
+  match action {
     :lay_circuit(run) => {
-      for at, added in lay(4, [run]) { wanted[at].extend(added) }
-      changed = List.filled_by(4, at => at).filter(at => wanted[at] != maps[at]).reversed()
-      body = maps_of(changed.map(at => (node_names[at][..], copy wanted[at])))
-      admin.patch("/rings/{ring}/nodes", body)
+      added = lay(4, [run])
+      wanted = List.filled_by(4, at => before[at] + added[at])
+      @patch(edit maps, wanted, [3, 2, 1, 0].filter(at => not added[at].is_empty()))
     }
-    :lay_at_one_node(at, run) => {
-      wanted[at] = lay(4, [run])[at] + maps[at]
-      admin.put("/rings/{ring}/nodes/{node_names[at]}", map_of(wanted[at]))
-    }
-    :clear_node(at) => {
-      wanted[at].clear()
-      admin.put("/rings/{ring}/nodes/{node_names[at]}", map_of([]))
-    }
-    :clear_all => {
-      wanted = lay(4, [])
-      admin.patch("/rings/{ring}/nodes", maps_of(named(wanted)))
-    }
-    :repeat_node(at) => admin.put("/rings/{ring}/nodes/{node_names[at]}", map_of(maps[at]))
-    :repeat_all => admin.patch("/rings/{ring}/nodes", maps_of(named(maps).reversed()))
+    :lay_at_one_node(at, run) => @put(edit maps, at, lay(4, [run])[at] + before[at])
+    :clear_node(at) => @put(edit maps, at, [])
+    :clear_all => @patch(edit maps, lay(4, []), [0, 1, 2, 3])
+    :repeat_node(at) => @put(edit maps, at, before[at])
+    :repeat_all => @patch(edit maps, before, [3, 2, 1, 0])
     :reverse_node(at) => {
+      var wanted = copy before
       wanted[at].reverse()
-      admin.patch("/rings/{ring}/nodes", maps_of(named(wanted)))
+      @patch(edit maps, wanted, [0, 1, 2, 3])
     }
-    :order(first, second) => {
-      var drawn: List<NumberedEntry> = [first]
-      if second is some(other) and other.0 != first.0 { drawn.push(other) }
-      requests = drawn.map(((number, it)) => it.request("c{number}", 4))
-      return act_order(admin, ring, edit maps, requests, has_stale_tag)
-    }
-    :release(number) => {
-      for edit mappings in wanted { mappings.retain(it => it.circuit != "c{number}") }
-      released = admin.delete("/rings/{ring}/circuits?circuit=c{number}")
-      if wanted == maps {
-        expect released.status() == 404
-        return false
-      }
-
-      released
-    }
-    :delete_and_create if has_stale_tag => admin.delete("/rings/{ring}")
-    :delete_and_create => {
-      is_empty = maps.all(mappings => mappings.is_empty())
-      expect admin.delete("/rings/{ring}").status() == if is_empty { 204 } else { 409 }
-      expect admin.post("/rings", ring_json(ring, node_names, 3)).status()
-        == if is_empty { 201 } else { 409 }
-      return is_empty
-    }
+    :order(first, second) => @order(edit maps, requests_for(first, second))
+    :release(number) => @release(edit maps, "c{number}")
+    :delete_and_create => is_new_ring = @delete_and_create(maps)
     :crash => {
       power_loss()
       start([])
-      return false
     }
   }
 
-  if has_stale_tag {
-    expect is_stale(reply)
-    return false
-  }
-
-  fits = model.accepts(wanted, 3)
-  expect reply.status() == if fits { 204 } else { 409 }
-  if not fits or wanted == maps { return false }
-  maps = wanted
-  true
+  is_new_ring or maps != before
 }
 
-fn act_order(
-  admin: TestClient,
-  ring: Str,
-  edit maps: List<List<Mapping>>,
-  requests: [model.Request],
-  has_stale_tag: Bool,
-) -> Bool {
+fn Actor.put(self, edit maps: Maps, at: Size, mappings: List<Mapping>) {
+  var wanted = copy maps
+  wanted[at] = mappings
+  reply = @client.put("/rings/{@ring}/nodes/{node_names[at]}", map_of(mappings))
+  @expect_change(edit maps, wanted, reply)
+}
+
+// Sends the `wanted` maps of just the nodes at `positions`, in that order.
+fn Actor.patch(self, edit maps: Maps, wanted: Maps, positions: [Int]) {
+  body = maps_of(positions.map(at => (node_names[at][..], copy wanted[at])))
+  @expect_change(edit maps, wanted, @client.patch("/rings/{@ring}/nodes", body))
+}
+
+fn Actor.release(self, edit maps: Maps, circuit: Str) {
+  wanted = maps.map(mappings => mappings.filter(it => it.circuit != circuit))
+  reply = @client.delete("/rings/{@ring}/circuits?circuit={circuit}")
+  if wanted == maps {
+    expect reply.status() == 404
+  } else {
+    @expect_change(edit maps, wanted, reply)
+  }
+}
+
+// `reply` is to a request that would leave the ring with the `wanted` maps.
+fn Actor.expect_change(self, edit maps: Maps, wanted: Maps, reply: Reply) {
+  if @has_stale_tag {
+    expect is_stale(reply)
+  } else if model.accepts(wanted, 3) {
+    expect reply.status() == 204
+    maps = wanted
+  } else {
+    expect reply.status() == 409
+  }
+}
+
+// The second is left out if it repeats the first one's name.
+fn requests_for(first: NumberedEntry, second: NumberedEntry?) -> List<model.Request> {
+  var entries: List<NumberedEntry> = [first]
+  if second is some(other) and other.0 != first.0 { entries.push(other) }
+  entries.map(((number, drawn)) => drawn.request("c{number}", 4))
+}
+
+fn Actor.order(self, edit maps: Maps, requests: [model.Request]) {
   entries = requests.map(
     it => entry(it.circuit, node_names[it.from], node_names[it.to], it.direction, it.slot)
   )
-  reply = admin.post("/rings/{ring}/circuits", order_of(entries))
-  if has_stale_tag {
+  reply = @client.post("/rings/{@ring}/circuits", order_of(entries))
+  if @has_stale_tag {
     expect is_stale(reply)
-    return false
+    return
   }
 
   maps = model.order(maps, 3, requests) catch refusal {
-    expect reply.status() == 409
-      and (reply.text_at("error"), reply.text_at("circuit")) == match refusal {
-        :circuit_exists(circuit) => ("circuit_exists", circuit)
-        :no_such_slot(circuit) => ("no_such_slot", circuit)
-        :no_room(circuit, _) => ("no_room", circuit)
-        :slot_taken(circuit, _) => ("slot_taken", circuit)
-      }
+    expect unbuilt(reply) == match refusal {
+      :circuit_exists(circuit) => "circuit_exists {circuit}"
+      :no_such_slot(circuit) => "no_such_slot {circuit}"
+      :no_room(circuit, _) => "no_room {circuit}"
+      :slot_taken(circuit, _) => "slot_taken {circuit}"
+    }
 
+    return
+  }
+
+  traces = requests.map(it => @client.get("/rings/{@ring}/trace?circuit={it.circuit}").body)
+  expect reply.status() == 201 and reply.json_at("traces") == "[{traces.join(",")}]"
+}
+
+// Returns whether there's a new ring.
+fn Actor.delete_and_create(self, maps: Maps) -> Bool {
+  deleted = @client.delete("/rings/{@ring}")
+  if @has_stale_tag {
+    expect is_stale(deleted)
     return false
   }
 
-  traces = requests.map(it => admin.get("/rings/{ring}/trace?circuit={it.circuit}").body)
-  expect reply.status() == 201 and reply.json_at("traces") == "[{traces.join(",")}]"
-  true
+  created = @client.post("/rings", ring_json(@ring, node_names, 3))
+  is_empty = maps.all(mappings => mappings.is_empty())
+  expect (deleted.status(), created.status()) == if is_empty { (204, 201) } else { (409, 409) }
+  is_empty
+}
+
+fn export_of(ring: Str, maps: [List<Mapping>]) -> Text {
+  named = List.filled_by(4, at => (node_names[at][..], copy maps[at]))
+  `{"name":"` + ring + `","slots":3,` + maps_of(named)[1..]
 }
 
 fn expect_traces(admin: TestClient, ring: Str, maps: [List<Mapping>]) {
@@ -186,13 +196,13 @@ test "the server agrees with the model, through pushes, orders, releases, deleti
     }
 
     for (target, action) in actions {
-      has_changed = act(admin, target.name, edit maps[Int(target)], action)
+      actor = Actor { client: admin, ring: target.name }
+      has_changed = actor.act(edit maps[Int(target)], action)
       expect_traces(admin, target.name, maps[Int(target)])
       expect_lists(admin, target.name, maps[Int(target)])
       for at, ring in RingName.all {
         export = admin.get("/rings/{ring.name}/export")
-        expect export.body
-          == `{"name":"` + ring.name + `","slots":3,` + maps_of(named(maps[at]))[1..]
+        expect export.body == export_of(ring.name, maps[at])
         expect (export.header("etag") != etags[at]) == (has_changed and ring == target)
         etags[at] = export.header("etag")
       }
@@ -201,7 +211,7 @@ test "the server agrees with the model, through pushes, orders, releases, deleti
 }
 
 // What one read of "metro" gave. Its `scope` is a node's position, or 4 for the whole export.
-data Reading { scope: Size, tag: Text, maps: List<List<Mapping>> }
+data Reading { scope: Size, tag: Text, maps: Maps }
 
 // Reads each node and then the export, and checks that they show `maps`.
 fn read_everything(admin: TestClient, maps: [List<Mapping>]) -> List<Reading> {
@@ -213,7 +223,7 @@ fn read_everything(admin: TestClient, maps: [List<Mapping>]) -> List<Reading> {
   }
 
   export = admin.get("/rings/metro/export")
-  expect export.body == `{"name":"metro","slots":3,` + maps_of(named(maps))[1..]
+  expect export.body == export_of("metro", maps)
   readings + [Reading { scope: 4, tag: export.header("etag"), maps: copy maps }]
 }
 
@@ -257,7 +267,7 @@ test "a push with If-Match only replaces what its sender read, and a node's tag 
       header: Text? = if sent is :star { "*" } else { held?.tag }
       client = if header is some(tag) { if_match(admin, tag) } else { admin }
       has_stale_tag = held is some(reading) and reading.tag != before[scope].tag
-      has_changed = act(client, "metro", edit maps, action, has_stale_tag)
+      has_changed = Actor { client, ring: "metro", has_stale_tag }.act(edit maps, action)
 
       after = read_everything(admin, maps)
       for at in 0..4 {

@@ -80,6 +80,12 @@ pub fn built(reply: Reply) -> Text {
     .join(", ")
 }
 
+// Why an order was refused, and for which entry, as in "no_room x".
+pub fn unbuilt(reply: Reply) -> Text {
+  expect reply.status() == 409
+  "{reply.text_at("error")} {reply.text_at("circuit")}"
+}
+
 pub fn release(client: TestClient, circuit: Str) -> Reply {
   client.delete("/rings/metro/circuits?circuit={circuit.percent_encode()}")
 }

@@ -1,11 +1,11 @@
 // Ordering circuits: their ways and slots, and then races, crashes and retries.
 import tasks
-import server/scenarios { Reply, kill, start }
+import server/scenarios { kill, start }
 import ../main { with_server }
 import ../samples { add, drop, through }
 import ./calls {
   a_to_c, built, cells, entry, if_match, is_stale, map_of, order, push, push_all, release,
-  stored_maps, tag_of,
+  stored_maps, tag_of, unbuilt,
 }
 import ./setup { new_script, node_names, set_up_busy_metro, set_up_metro, set_up_small_metro }
 
@@ -14,12 +14,6 @@ with scenarios
 // An entry whose `slot` is any JSON.
 fn entry_with_slot(circuit: Str, from: Str, to: Str, slot: Str) -> Text {
   entry(circuit, from, to).trim_suffix("}") + `,"slot":` + slot + "}"
-}
-
-// Why an order was refused, and for which entry, as in "no_room x".
-fn unbuilt(reply: Reply) -> Text {
-  expect reply.status() == 409
-  "{reply.text_at("error")} {reply.text_at("circuit")}"
 }
 
 test "circuits are ordered the shorter way, on free slots, until a span is full" {
