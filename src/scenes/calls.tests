@@ -116,6 +116,13 @@ pub fn is_stale(reply: Reply) -> Bool {
   reply.status() == 412 and reply.text_at("error") == "stale"
 }
 
+// A refusal's status, error and field. Its message has to begin with that field.
+pub fn blame(reply: Reply) -> Text {
+  field = reply.text_at("field")
+  expect reply.text_at("message").starts_with("{field}: ")
+  "{reply.status()} {reply.text_at("error")} {field}"
+}
+
 pub fn request_key(planner: TestClient, ring: Str) -> Reply {
   planner.post(
     "/rings/{ring}/keys",

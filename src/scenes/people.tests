@@ -4,7 +4,7 @@ import tasks
 import server/scenarios { Reply, TestClient, anonymous, as_user, wait }
 import ../main { with_server }
 import ./calls { a_to_c, map_of, push_all, stored_maps }
-import ./setup { hire, log_in, metro, set_up_metro }
+import ./setup { hire, log_in, metro, set_up_metro, with_unchanged_ring }
 
 with scenarios
 
@@ -124,6 +124,17 @@ test "a new password needs the old one, and ends the old session" {
 
     renewed = as_user("eve").with_login(eve.post("/me/password", change))
     expect renewed.get("/rings").status() == 200 and eve.get("/rings").status() == 401
+  })
+}
+
+test "a person's 21st login ends their least recently used session" {
+  with_unchanged_ring(admin => {
+    expect request_eve(admin, "engineer", "root password").status() == 201
+    logins =
+      List.filled_by(21, _ => anonymous().post("/login", "name=eve&password=eve+password", :form))
+    expect logins.all(login => login.status() == 200)
+    statuses = logins.map(login => as_user("eve").with_login(login).get("/rings").status())
+    expect statuses == [401] + List.filled(20, 200)
   })
 }
 

@@ -1,11 +1,12 @@
 // Pushing nodes' maps.
+import gzip
 import tasks
 import server/scenarios { power_loss, start }
 import ../main { with_server }
 import ../ring { Mapping }
 import ../samples { add, drop, through }
-import ./calls { a_to_c, map_of, push, push_all, push_drop, stored_maps }
-import ./setup { both_adds, set_up_drops, set_up_metro }
+import ./calls { a_to_c, blame, map_of, push, push_all, push_drop, stored_maps }
+import ./setup { both_adds, set_up_drops, set_up_metro, with_unchanged_ring }
 
 with scenarios
 
@@ -73,6 +74,23 @@ test "a malformed mapping is refused" {
 
     // A script that sends an empty object mustn't wipe the node.
     expect admin.put("/rings/metro/nodes/a", "\{}").status() == 400
+  })
+}
+
+test "only an export's nodes can be pushed back, as plain JSON" {
+  with_unchanged_ring(admin => {
+    (export, path) = (admin.get("/rings/metro/export"), "/rings/metro/nodes")
+    expect blame(admin.patch(path, export.body)) == "400 unknown_name name"
+
+    body = `{"nodes":` + export.json_at("nodes") + "}"
+    expect admin.patch(path, body).status() == 204
+    expect admin.patch(path, "\u{feff}{body}").status() == 400
+
+    packed = admin
+      .with_header("content-type", "application/json")
+      .with_header("content-encoding", "gzip")
+      .call_with_bytes("PATCH", path, gzip.compress(body, :gzip))
+    expect packed.status() == 415 and packed.text_at("error") == "bad_type"
   })
 }
 

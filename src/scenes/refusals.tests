@@ -4,11 +4,12 @@ import ../main { with_server }
 import ../ring { Mapping }
 import ../samples { Few, add, drop }
 import ./calls {
-  a_to_c, built, entry, if_match, is_stale, map_of, maps_of, order, order_of, push, push_all,
-  push_drop, release, tag_of,
+  a_to_c, blame, built, entry, if_match, if_none_match, is_stale, map_of, maps_of, order, order_of,
+  push, push_all, push_drop, release, tag_of,
 }
 import ./setup {
   both_adds, create_ring, new_script, set_up_drops, set_up_metro, set_up_small_metro,
+  with_unchanged_ring,
 }
 
 with scenarios
@@ -102,13 +103,6 @@ test "a release gets 400, 401, 403 or 404 before 412, and changes nothing if it'
   })
 }
 
-// A refusal's status, error and field. Its message has to begin with that field.
-fn blame(reply: Reply) -> Text {
-  field = reply.text_at("field")
-  expect reply.text_at("message").starts_with("{field}: ")
-  "{reply.status()} {reply.text_at("error")} {field}"
-}
-
 test "a refusal for an unknown node, a repeat or a control character says where it is" {
   with_server(() => {
     (admin, ok) = (set_up_metro(), entry("ok", "a", "b"))
@@ -132,6 +126,29 @@ test "a refusal for an unknown node, a repeat or a control character says where 
   })
 }
 
+test "a name that no node could have gets 404, except in a PATCH" {
+  with_unchanged_ring(admin => {
+    expect admin.get("/rings/metro/nodes/-z").status() == 404
+    expect push(admin, "-z", []).status() == 404
+    patched = push_all(admin, [("-z", [])])
+    expect patched.status() == 400 and patched.text_at("field") == "nodes[0].name"
+    expect blame(order(admin, [entry("x", "-z", "c")])) == "404 not_found circuits[0].from"
+  })
+}
+
+test "If-None-Match is refused after a bad or repeated name, and before an unknown node" {
+  with_unchanged_ring(admin => {
+    (careful, x) = (if_none_match(admin, "*"), entry("x", "a", "b"))
+    expect blame(push(careful, "d", [drop("x\u{85}", :east, 1)]))
+      == "400 bad_request mappings[0].circuit"
+    expect blame(push_all(careful, [("d", []), ("d", [])])) == "400 bad_request nodes[1].name"
+    expect blame(order(careful, [x, x])) == "400 bad_request circuits[1].circuit"
+
+    unknown = push(careful, "zz", [])
+    expect unknown.status() == 400 and not unknown.body.contains(`"field"`)
+  })
+}
+
 test "a push of the largest ring and one more node says which is too many" {
   with_server(() => {
     names = List.filled_by(256, at => "n{at}")
@@ -139,6 +156,17 @@ test "a push of the largest ring and one more node says which is too many" {
     maps = names.map(name => (name[..], List<Mapping>()))
     expect blame(push_all(admin, maps + [("zz", [])])) == "404 not_found nodes[256].name"
     expect blame(push_all(admin, maps + [("n7", [])])) == "400 bad_request nodes[256].name"
+  })
+}
+
+test "a push of up to 100,000 nodes is told which is unknown, and a longer one is refused as a whole" {
+  set_time_limit(120s)
+  with_unchanged_ring(admin => {
+    names = List.filled_by(100_001, at => "n{at}")
+    maps = names.map(name => (name[..], List<Mapping>()))
+    expect blame(push_all(admin, maps[..100_000])) == "404 not_found nodes[0].name"
+    too_many = push_all(admin, maps)
+    expect too_many.status() == 400 and too_many.text_at("field") == "nodes"
   })
 }
 

@@ -1,6 +1,7 @@
 // The people, keys and rings that scenes begin with.
 import json
 import server/scenarios { TestClient, anonymous, as_user }
+import ../main { with_server }
 import ../ring { Mapping }
 import ../samples { add, drop }
 import ./calls { built, entry, order, push, request_key, ring_json, stored_mappings, tag_of }
@@ -99,4 +100,15 @@ pub fn set_up_lookalikes() -> (TestClient, Text) {
   expect built(order(admin, lookalikes.map(name => entry(name, "a", "b"))))
     == "east 1, east 2, east 3, east 4"
   (admin, empty_tag)
+}
+
+// Gives `scene` the admin of a ring that has the circuit ops;@hq, and expects it to change nothing.
+pub fn with_unchanged_ring(scene: fn(TestClient)) {
+  with_server(() => {
+    admin = set_up_metro(slots: 8)
+    expect built(order(admin, [entry("ops;@hq", "a", "c")])) == "east 1 1"
+    tag = tag_of(admin, "export")
+    scene(admin)
+    expect tag_of(admin, "export") == tag
+  })
 }

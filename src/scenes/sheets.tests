@@ -6,7 +6,7 @@ import ../main { with_server }
 import ../ring { Mapping }
 import ../samples { add, drop, through }
 import ./calls { a_to_c, cells, maps_of, push, push_all }
-import ./setup { set_up_metro }
+import ./setup { set_up_metro, with_unchanged_ring }
 
 with scenarios
 
@@ -19,6 +19,27 @@ test "a spreadsheet neither runs nor converts a circuit's name" {
 
     trace = admin.get("/rings/metro/trace.csv?circuit={circuit.percent_encode()}")
     expect csv.rows(trace.body, ',')[1][0] == cell
+  })
+}
+
+test "what could begin a formula after a semicolon is marked there, and JSON has it exactly" {
+  with_unchanged_ring(admin => {
+    expect cells(admin, "export.csv") == [
+      "a|add|ops;'@hq|east|||b|1",
+      "b|through|ops;'@hq|east|a|1|c|1",
+      "c|drop|ops;'@hq|east|b|1||",
+    ]
+
+    expect cells(admin, "circuits.csv") == ["ops;'@hq|east|a|c|2|0"]
+    expect cells(admin, "trace.csv?circuit=ops%3B%40hq")
+      == ["ops;'@hq|east|1|a|b|1", "ops;'@hq|east|2|b|c|1"]
+
+    export = admin.get("/rings/metro/export")
+    for at in 0..3 {
+      expect export.text_at("nodes.{at}.mappings.0.circuit") == "ops;@hq"
+    }
+
+    expect admin.get("/rings/metro/trace?circuit=ops%3B%40hq").text_at("circuit") == "ops;@hq"
   })
 }
 

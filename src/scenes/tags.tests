@@ -4,7 +4,7 @@ import server/scenarios { anonymous }
 import ../main { with_server }
 import ../samples { add, drop }
 import ./calls { if_match, if_none_match, map_of, maps_of, push, revalidate, tag_of }
-import ./setup { both_drops, set_up_drops, set_up_large_metro, set_up_metro }
+import ./setup { both_drops, set_up_drops, set_up_large_metro, set_up_metro, with_unchanged_ring }
 
 with scenarios
 
@@ -40,6 +40,34 @@ test "a push that changes nothing doesn't make anyone download the ring again" {
     expect push(admin, "b", both_drops().reversed()).status() == 204
     expect revalidate(admin, "export", tag) == 200 and revalidate(admin, "export.csv", tag) == 200
   })
+}
+
+const tagged_paths: List<Text> = ["export", "circuits", "spans.csv", "nodes/a"]
+
+test "a read's If-None-Match may list several tags, or leave out the W/" {
+  with_unchanged_ring(
+    admin => for path in tagged_paths {
+      tag = tag_of(admin, path)
+      expect revalidate(admin, path, `W/"old", ` + tag) == 304
+      expect revalidate(admin, path, tag.trim_prefix("W/")) == 304
+    }
+  )
+}
+
+test "a download with a tag in If-Match gets 412, but a map is sent all the same" {
+  with_unchanged_ring(
+    admin => for path in tagged_paths {
+      expect if_match(admin, "*").get("/rings/metro/{path}").status() == 200
+      for tag in [`W/"old"`, tag_of(admin, path)[..]] {
+        reply = if_match(admin, tag).get("/rings/metro/{path}")
+        if path == "nodes/a" {
+          expect reply.status() == 200 and reply.body == map_of([add("ops;@hq", :east, 1)])
+        } else {
+          expect reply.status() == 412 and reply.body == ""
+        }
+      }
+    }
+  )
 }
 
 test "no shared cache may keep an export or a map, and a client has to ask before it reuses one" {
