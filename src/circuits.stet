@@ -9,6 +9,7 @@ import ./ordering { Entry, Span, Unbuilt }
 import ./ring { Circuit }
 import ./room
 import ./state { database }
+import ./tags
 import ./traces { Wanted }
 import ./tracing { Trace }
 import ./wiring { Fault, Problem }
@@ -40,7 +41,7 @@ data Refusal is Json {
 // The slots are chosen inside the change, so two orders can't each take the same one.
 fn place_order(user: OnRing, request: Request, order: Order) -> Response {
   check_names(order.circuits)
-  basis = maps.export_basis(request)
+  basis = tags.export_basis(request)
   room.for_write(user.ring, :order(order.circuits.size), () => {
     database.write(request, user.caller, (state, tx) => {
       traces = state.order(user.ring, order.circuits, tx.new_id(), basis) catch failure {
@@ -94,7 +95,7 @@ fn refusal(why: Unbuilt) -> Refusal {
 
 fn release(user: OnRing, request: Request, wanted: Wanted) -> Response {
   circuit = wanted.whole_name(request)
-  basis = maps.export_basis(request)
+  basis = tags.export_basis(request)
   room.for_write(user.ring, :release, () => database.write(request, user.caller, (state, tx) => {
     state.release(user.ring, circuit, tx.new_id(), basis) catch Fault(_) {
       panic("a circuit's mappings only feed its own")

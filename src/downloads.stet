@@ -33,11 +33,7 @@ pub fn with_snapshot(
       Snapshot { download: room.Download(id, name, tag, ring), version: tags.of_export(tag), ring }
     })
 
-    condition = request.check_preconditions(snapshot.version)
-    if condition is :not_modified | :precondition_failed {
-      return out.send(tags.without_body(condition, snapshot.version))
-    }
-
+    if tags.instead_of_download(request, snapshot.version) is some(empty) { return out.send(empty) }
     room.admit(snapshot.download)
     reply(edit out, snapshot)
   })
@@ -59,12 +55,7 @@ pub fn send(
 
   // A ring holds no credentials, and whoever can put text in it can also read all of it, so the
   // compressed length gives nothing away.
-  compression.send_gzipped(
-    request,
-    edit out,
-    tags.revalidated(head).header("etag", version.etag()),
-    fill,
-  )
+  compression.send_gzipped(request, edit out, tags.tagged(head, version), fill)
 }
 
 // Adds a CSV file's heading, and returns the writer for its rows.

@@ -7,8 +7,8 @@ import ./access { OnRing }
 import ./layout { Name }
 import ./ring { Mapping, Node, Placed }
 import ./room
-import ./state { Basis, UnknownNode, database, no_such_node, stored_size }
-import ./tags
+import ./state { UnknownNode, database, no_such_node, stored_size }
+import ./tags { Basis }
 import ./wiring { Fault, Problem }
 
 // One push may load a whole ring.
@@ -43,9 +43,7 @@ fn show(user: OnRing, request: Request, node: Str) -> Response {
     (tags.of_map(user.ring, found), OneMap { mappings: found.mappings })
   })
 
-  condition = request.check_preconditions(version)
-  if condition is :not_modified { return tags.without_body(condition, version) }
-  tags.revalidated(http.json_of(200, map)).header("etag", version.etag())
+  tags.instead_of_map(request, version) else tags.tagged(http.json_of(200, map), version)
 }
 
 // A push's body is only parsed once there's room for it.
@@ -60,7 +58,7 @@ fn push_one(
     map = sent.read()
     check_circuit_names(map.mappings, "mappings")
     pushed = Node { name: node, mappings: map.mappings }
-    basis: Basis = if required_tag(request) is some(etag) { :map(node, etag) } else { :anything }
+    basis = tags.map_basis(request, node)
     accepted = http.empty(204).header("etag", tags.of_map(user.ring, pushed).etag())
     push(user, request, [pushed], basis, accepted)
   })
@@ -75,24 +73,8 @@ fn push_several(user: OnRing, request: Request, body: Body, sent: Later<SeveralM
       check_circuit_names(node.mappings, "nodes[{at}].mappings")
     }
 
-    push(user, request, maps.nodes, export_basis(request), accepted: http.empty(204))
+    push(user, request, maps.nodes, tags.export_basis(request), accepted: http.empty(204))
   })
-}
-
-// What a request that may change any node was made from.
-pub fn export_basis(request: Request) -> Basis {
-  if required_tag(request) is some(etag) { :export(etag) } else { :anything }
-}
-
-// The ETag that a write asks for, unless any will do. `check_preconditions` can't judge it, since
-// that never lets a weak one match.
-fn required_tag(request: Request) -> Text? {
-  if request.header_bytes("if-none-match") is not none {
-    fail error.bad_request("a write can't have If-None-Match, so send the tag as If-Match")
-  }
-
-  etag = (try request.header_bytes("if-match")).utf8_lossy()
-  if etag == "*" { none } else { etag }
 }
 
 // A Circuit only rules out ASCII's control characters. It can't be narrowed, since a name that's

@@ -5,8 +5,8 @@ import server/http { Created, Reply, Request, Response, SignedIn }
 import server/verbs { Verbs }
 import ./access { Planner }
 import ./layout { Layout, Name, NodeNames, Slot }
-import ./maps
 import ./state { database }
+import ./tags
 
 pub fn add_routes(edit router: http.Router<Text>) {
   router.read("GET /rings", list)
@@ -39,7 +39,7 @@ fn create(planner: Planner, request: Request, ring: RingSummary) -> Response {
 }
 
 fn delete(planner: Planner, request: Request, ring: Str) -> Response {
-  basis = maps.export_basis(request)
+  basis = tags.export_basis(request)
   database.write(request, planner.caller, (state, tx) => {
     state.delete_ring(ring, basis)
     api_keys.revoke_team_keys(edit tx, ring)

@@ -10,7 +10,7 @@ import ./order_rules { are_built, has_circuit, is_fair, only_adds, only_removes 
 import ./ordering { Entry, Unbuilt }
 import ./ring { Mapping, Node, Ring }
 import ./soundness { has_distinct_names, has_shape_of, is_sound }
-import ./tags
+import ./tags { Basis }
 import ./tracing { Trace }
 import ./wiring
 
@@ -142,9 +142,6 @@ spec fn breaks_no_rule(ring: Ring, nodes: [Node]) -> Bool {
     and after.nodes.sum(node => node.mappings.size) <= 1_000_000
     and is_sound(after)
 }
-
-// What a push was made from: an export or a node's map, and the ETag that came with it.
-pub type Basis = anything | export(Text) | map(Name, Text)
 
 spec fn State.still_has(self, name: Str, basis: Basis) -> Bool {
   match basis {
