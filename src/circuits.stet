@@ -4,7 +4,7 @@ import json { Json }
 import server/http { Request, Response }
 import server/verbs { Verbs }
 import ./access { OnRing }
-import ./maps
+import ./names
 import ./ordering { Entry, Span, Unbuilt }
 import ./ring { Circuit }
 import ./room
@@ -13,10 +13,10 @@ import ./tags
 import ./traces { Wanted }
 import ./tracing { Trace }
 import ./wiring { Fault, Problem }
+import ./writes
 
 pub fn add_routes(edit router: http.Router<Text>) {
-  // Each is saved as a push, which checks the whole ring.
-  router.with(maps.large_push, group => {
+  router.with(writes.whole_ring, group => {
     group.write("POST /rings/:ring/circuits", place_order)
     group.write("DELETE /rings/:ring/circuits", release)
   })
@@ -40,7 +40,7 @@ data Refusal is Json {
 
 // The slots are chosen inside the change, so two orders can't each take the same one.
 fn place_order(user: OnRing, request: Request, order: Order) -> Response {
-  check_names(order.circuits)
+  names.check_entries(order.circuits)
   basis = tags.export_basis(request)
   room.for_write(user.ring, :order(order.circuits.size), () => {
     database.write(request, user.caller, (state, tx) => {
@@ -55,15 +55,6 @@ fn place_order(user: OnRing, request: Request, order: Order) -> Response {
       http.json_of(201, Built { traces })
     })
   })
-}
-
-fn check_names(entries: [Entry]) {
-  var names = Set<Str>()
-  for at, entry in entries {
-    field = "circuits[{at}].circuit"
-    if not maps.is_fit_name(entry.circuit) { fail maps.unfit_name(field) }
-    if not names.add(entry.circuit) { fail maps.repeated_name(field) }
-  }
 }
 
 fn refusal(why: Unbuilt) -> Refusal {

@@ -5,21 +5,21 @@ import server/http { Body, Later, Request, Response }
 import server/verbs { Verbs }
 import ./access { OnRing }
 import ./layout { Name }
+import ./names
 import ./ring { Mapping, Node, Placed }
 import ./room
 import ./state { UnknownNode, database, no_such_node, stored_size }
 import ./tags { Basis }
 import ./wiring { Fault, Problem }
+import ./writes
 
-// One push may load a whole ring.
-pub const large_push = http.Options { max_body: 128 << 20, memory: 1 << 30 }
-
-// The store takes more than this, for the sake of orders and releases.
+// Other writes wait while a push's maps are written to the log, and this keeps that short. It's the
+// store's usual limit on a change, which main has to raise for orders and releases.
 const max_stored_by_push = 64 << 20
 
 pub fn add_routes(edit router: http.Router<Text>) {
   router.read("GET /rings/:ring/nodes/:node", show)
-  router.with(large_push, group => {
+  router.with(writes.whole_ring, group => {
     group.write("PUT /rings/:ring/nodes/:node", push_one)
     group.write("PATCH /rings/:ring/nodes", push_several)
   })
@@ -56,7 +56,7 @@ fn push_one(
 ) -> Response {
   room.for_write(user.ring, :push(body.bytes.size), () => {
     map = sent.read()
-    check_circuit_names(map.mappings, "mappings")
+    names.check_mappings(map.mappings, "mappings")
     pushed = Node { name: node, mappings: map.mappings }
     basis = tags.map_basis(request, node)
     accepted = http.empty(204).header("etag", tags.of_map(user.ring, pushed).etag())
@@ -67,35 +67,9 @@ fn push_one(
 fn push_several(user: OnRing, request: Request, body: Body, sent: Later<SeveralMaps>) -> Response {
   room.for_write(user.ring, :push(body.bytes.size), () => {
     maps = sent.read()
-    var names = Set<Str>()
-    for at, node in maps.nodes {
-      if not names.add(node.name) { fail repeated_name("nodes[{at}].name") }
-      check_circuit_names(node.mappings, "nodes[{at}].mappings")
-    }
-
+    names.check_nodes(maps.nodes)
     push(user, request, maps.nodes, tags.export_basis(request), accepted: http.empty(204))
   })
-}
-
-// A Circuit only rules out ASCII's control characters. It can't be narrowed, since a name that's
-// already stored has to stay readable.
-pub fn is_fit_name(circuit: Str) -> Bool {
-  circuit.is_ascii() or not circuit.chars.any(char => char is '\u{80}'..='\u{9f}')
-}
-
-pub fn unfit_name(field: Str) -> error.Error {
-  error.with_field(error.bad_request("can't have control characters"), field)
-}
-
-pub fn repeated_name(field: Str) -> error.Error {
-  error.with_field(error.bad_request("repeats an earlier name"), field)
-}
-
-// `field` is where the body has these mappings.
-fn check_circuit_names(mappings: [Mapping], field: Str) {
-  if mappings.find_where(mapping => not is_fit_name(mapping.circuit)) is some(at) {
-    fail unfit_name("{field}[{at}].circuit")
-  }
 }
 
 // The checks run inside the change, so two pushes can't each pass against the ring as it was.

@@ -7,10 +7,17 @@ pub type Direction = east | west
 
 pub type Kind = add | drop | through
 
+// A circuit's name. The type only rules out ASCII's control characters. It can't be narrowed, since
+// a name that's already stored with one of the others has to stay readable.
 pub type Circuit = Text where is_circuit(it), "must be 1 to 100 bytes, with no control characters"
 
 fn is_circuit(text: Str) -> Bool {
   1 <= text.size <= 100 and text.bytes.all(byte => byte >= ' ' and byte != 0x7f)
+}
+
+// A push or an order may not use the other control characters either.
+pub fn is_fit_for_new_mapping(circuit: Str) -> Bool {
+  circuit.is_ascii() or not circuit.chars.any(char => char is '\u{80}'..='\u{9f}')
 }
 
 // What one node does with one circuit. It receives on `in_slot` of the span behind it, and sends on
