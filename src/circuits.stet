@@ -8,7 +8,7 @@ import ./names
 import ./ordering { Entry, Span, Unbuilt }
 import ./ring { Circuit }
 import ./room
-import ./state { database }
+import ./state { UnknownNode, database }
 import ./tags
 import ./traces { Wanted }
 import ./tracing { Trace }
@@ -47,6 +47,7 @@ fn place_order(user: OnRing, request: Request, order: Order) -> Response {
       traces = state.order(user.ring, order.circuits, tx.new_id(), basis) catch failure {
         match failure {
           Unbuilt(why) => return http.json(409, json.encode(refusal(why)))
+          UnknownNode(node) => fail names.unknown_in_entries(node, order.circuits)
           Fault(_) => panic("new circuits on free slots fit the ring")
           error.Error(other) => fail other
         }

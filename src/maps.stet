@@ -8,7 +8,7 @@ import ./layout { Name }
 import ./names
 import ./ring { Mapping, Node, Placed }
 import ./room
-import ./state { UnknownNode, database, no_such_node, stored_size }
+import ./state { UnknownNode, database, stored_size }
 import ./tags { Basis }
 import ./wiring { Fault, Problem }
 import ./writes
@@ -39,7 +39,7 @@ data Refusal is Json { error: Problem, message: Text, at: Placed, other: Placed?
 fn show(user: OnRing, request: Request, node: Str) -> Response {
   (version, map) = database.read(request, state => {
     nodes = state.ring(user.ring).nodes
-    found = nodes.first_where(each => each.name == node) else fail no_such_node()
+    found = nodes.first_where(each => each.name == node) else fail names.no_such_node()
     (tags.of_map(user.ring, found), OneMap { mappings: found.mappings })
   })
 
@@ -60,7 +60,7 @@ fn push_one(
     pushed = Node { name: node, mappings: map.mappings }
     basis = tags.map_basis(request, node)
     accepted = http.empty(204).header("etag", tags.of_map(user.ring, pushed).etag())
-    push(user, request, [pushed], basis, accepted)
+    push(user, request, [pushed], basis, accepted, _ => names.no_such_node())
   })
 }
 
@@ -68,7 +68,14 @@ fn push_several(user: OnRing, request: Request, body: Body, sent: Later<SeveralM
   room.for_write(user.ring, :push(body.bytes.size), () => {
     maps = sent.read()
     names.check_nodes(maps.nodes)
-    push(user, request, maps.nodes, tags.export_basis(request), accepted: http.empty(204))
+    push(
+      user,
+      request,
+      maps.nodes,
+      tags.export_basis(request),
+      http.empty(204),
+      names.unknown_in_nodes,
+    )
   })
 }
 
@@ -79,22 +86,20 @@ fn push(
   nodes: [Node],
   basis: Basis,
   accepted: Response,
+  not_found: pure fn(UnknownNode) -> error.Error,
 ) -> Response {
   size = nodes.sum(stored_size)
   database.write(request, user.caller, (state, tx) => {
-    version = tx.new_id()
-    state.push(user.ring, nodes, version, basis) catch failure {
+    has_changed = state.push(user.ring, nodes, tx.new_id(), basis) catch failure {
       match failure {
         Fault(fault) => return http.json(409, json.encode(refusal(fault)))
-        // A PUT has its node in the path, and not in a field.
-        UnknownNode(_) if request.method == "PUT" => fail no_such_node()
-        UnknownNode(node) => fail error.with_field(no_such_node(), "nodes[{node.at}].name")
+        UnknownNode(node) => fail not_found(node)
         error.Error(other) => fail other
       }
     }
 
     // A push that changed nothing stores nothing.
-    if size > max_stored_by_push and state.head(user.ring).version == version {
+    if has_changed and size > max_stored_by_push {
       fail error.new(413, "a push can store at most {max_stored_by_push} bytes", code: "too_large")
     }
 

@@ -1,8 +1,9 @@
-// Refuses the names in a push's or an order's body that their types let through, and says where
-// the first such name is.
+// The refusals of names in a push or an order that fit their types: those with control characters,
+// repeats and unknown nodes. Each says where the body has the first such name.
 import error
 import ./ordering { Entry }
 import ./ring { Mapping, Node, is_fit_for_new_mapping }
+import ./state { UnknownNode }
 
 // `field` is where the body has these mappings.
 pub fn check_mappings(mappings: [Mapping], field: Str) {
@@ -34,4 +35,16 @@ fn unfit(field: Str) -> error.Error {
 
 fn repeated(field: Str) -> error.Error {
   error.with_field(error.bad_request("repeats an earlier name"), field)
+}
+
+// For a node that's in the path, and so has no field.
+pub fn no_such_node() -> error.Error { error.not_found("the ring has no such node") }
+
+pub fn unknown_in_nodes(unknown: UnknownNode) -> error.Error {
+  error.with_field(no_such_node(), "nodes[{unknown.at}].name")
+}
+
+pub fn unknown_in_entries(unknown: UnknownNode, entries: [Entry]) -> error.Error {
+  end = if entries[unknown.at].from == unknown.name { "from" } else { "to" }
+  error.with_field(no_such_node(), "circuits[{unknown.at}].{end}")
 }

@@ -1,6 +1,6 @@
 // The stored data. Each change is synced to a log on disk before its response is sent.
 //
-// Only this module can edit the tables, so every map goes through `State.push`.
+// Only this module can edit the tables, so every map goes through `State.push_known`.
 import bytes { Bytes }
 import error
 import server/saved_state { Tx }
@@ -133,12 +133,16 @@ spec fn latest(node: Node, pushed: [Node]) -> Node {
   pushed.last_where(each => each.name == node.name) else node
 }
 
+spec fn has_nodes(ring: Ring, nodes: [Node]) -> Bool {
+  every pushed in nodes {
+    any node in ring.nodes { node.name == pushed.name }
+  }
+}
+
 // The quota is written out, so that a slip in the constant can't change the claim too.
 spec fn breaks_no_rule(ring: Ring, nodes: [Node]) -> Bool {
   after = with_maps(ring, nodes)
-  (every pushed in nodes {
-    any node in ring.nodes { node.name == pushed.name }
-  })
+  has_nodes(ring, nodes)
     and after.nodes.sum(node => node.mappings.size) <= 1_000_000
     and is_sound(after)
 }
@@ -163,26 +167,39 @@ fn State.check_basis(self, name: Str, basis: Basis) {
   }
 }
 
-// The first of a push's nodes that the ring doesn't have.
-pub data UnknownNode { at: Size }
+// The first name in a push or an order that isn't one of the ring's nodes. `at` is the position of
+// the pushed node or the entry that has it.
+pub data UnknownNode { name: Text, at: Size }
 
-pub fn no_such_node() -> error.Error { error.not_found("the ring has no such node") }
+fn check_known(layout: Layout, name: Str, at: Size) {
+  if not layout.nodes.any(node => node == name) { fail UnknownNode { name, at } }
+}
 
-// Replaces the maps of `nodes`, all or none. Fails with a wiring.Fault if they don't fit.
-pub fn State.push(edit self, name: Str, nodes: [Node], version: Str, basis: Basis) {
-  claim succeeds
-    == ((old self).stored(name) is some(was)
-      and (old self).still_has(name, basis)
-      and breaks_no_rule(was, nodes))
-  claim if succeeds and (old self).stored(name) is some(was) {
-    @stored(name) == with_maps(was, nodes)
-      and if @stored(name) == was {
-        identical(self, old self)
-      } else {
-        @heads.row(name)?.version == version
-      }
+spec fn State.allows_push(self, name: Str, nodes: [Node], basis: Basis) -> Bool {
+  @stored(name) is some(ring) and @still_has(name, basis) and breaks_no_rule(ring, nodes)
+}
+
+spec fn State.is_after_push(self, was: State, name: Str, nodes: [Node], version: Str) -> Bool {
+  was.stored(name) is some(ring)
+    and @stored(name) == with_maps(ring, nodes)
+    and if @stored(name) == ring {
+      identical(self, was)
+    } else {
+      @heads.row(name)?.version == version
+    }
+}
+
+// Replaces the maps of `nodes`, all or none, and returns whether that changed any. Fails with a
+// wiring.Fault if they don't fit.
+pub fn State.push(edit self, name: Str, nodes: [Node], version: Str, basis: Basis) -> Bool {
+  claim succeeds == (old self).allows_push(name, nodes, basis)
+  claim if succeeds {
+    @is_after_push(old self, name, nodes, version)
+  } else {
+    identical(self, old self)
   }
 
+  claim if succeeds { result == (@stored(name) != (old self).stored(name)) }
   claim @differs_only_in(old self, name) and @has_layouts_of(old self)
   claim if succeeds { is_sound(@ring(name)) }
   claim if (old self).stored(name) is some(was) and is_sound(with_maps(was, nodes)) {
@@ -190,7 +207,29 @@ pub fn State.push(edit self, name: Str, nodes: [Node], version: Str, basis: Basi
   }
 
   claim if (old self).is_valid() { @is_valid() }
-  claim if fails { identical(self, old self) }
+
+  layout = @head(name).layout
+  for at, node in nodes { check_known(layout, node.name, at) }
+  @push_known(name, nodes, version, basis)
+}
+
+// A push whose nodes are known to be the ring's, as an order's and a release's are.
+fn State.push_known(edit self, name: Str, nodes: [Node], version: Str, basis: Basis) -> Bool {
+  proved require @stored(name) is some(was) and has_nodes(was, nodes)
+  claim succeeds == (old self).allows_push(name, nodes, basis)
+  claim if succeeds {
+    @is_after_push(old self, name, nodes, version)
+  } else {
+    identical(self, old self)
+  }
+
+  claim if succeeds { result == (@stored(name) != (old self).stored(name)) }
+  claim @differs_only_in(old self, name) and @has_layouts_of(old self)
+  claim if (old self).stored(name) is some(was) and is_sound(with_maps(was, nodes)) {
+    never (fails wiring.Fault)
+  }
+
+  claim if (old self).is_valid() { @is_valid() }
 
   layout = @head(name).layout
   var draft = copy self
@@ -204,9 +243,6 @@ pub fn State.push(edit self, name: Str, nodes: [Node], version: Str, basis: Basi
       draft.stored_node(name, each) == latest(@stored_node(name, each), nodes[..done])
     }
 
-    invariant every i in 0..done { layout.nodes.has(nodes[i].name) }
-
-    if not layout.nodes.has(node.name) { fail UnknownNode { at: done } }
     draft.maps.put((name, node.name), NodeMap { mappings: node.mappings })
   }
 
@@ -219,13 +255,10 @@ pub fn State.push(edit self, name: Str, nodes: [Node], version: Str, basis: Basi
 
   wiring.check(ring)
 
-  // Without this step, the first claim takes a long search.
-  prove every pushed in nodes {
-    @stored(name) is some(was) and any node in was.nodes { node.name == pushed.name }
-  }
-
   // Scripts repeat their maps, and a new version would have everyone download the ring again.
-  if ring != @ring(name) { self = draft }
+  has_changed = ring != @ring(name)
+  if has_changed { self = draft }
+  has_changed
 }
 
 // Builds the entries' circuits, all or none. Fails with an ordering.Unbuilt if one can't be built.
@@ -251,18 +284,15 @@ pub fn State.order(
   claim if (old self).is_valid() { @is_valid() }
   claim if succeeds { (old self).still_has(name, basis) } else { identical(self, old self) }
 
-  ring = @ring(name)
+  layout = @head(name).layout
   for at, entry in entries {
-    for (end, node) in [("from", entry.from[..]), ("to", entry.to[..])] {
-      if ring.position(node) is none {
-        fail error.with_field(no_such_node(), "circuits[{at}].{end}")
-      }
-    }
+    check_known(layout, entry.from, at)
+    check_known(layout, entry.to, at)
   }
 
   // A stale order is told so, and not that it doesn't fit a ring that its sender hasn't seen.
   @check_basis(name, basis)
-  (after, traces) = ordering.build(ring, entries)
+  (after, traces) = ordering.build(@ring(name), entries)
   @push_changes(name, after, version, basis)
   traces
 }
@@ -311,7 +341,7 @@ fn State.push_changes(edit self, name: Str, after: Ring, version: Str, basis: Ba
     cases after.nodes[at] == @stored_node(name, after.nodes[at].name)
   }
 
-  @push(name, changed, version, basis) catch UnknownNode(_) { panic("they're the ring's nodes") }
+  _ = @push_known(name, changed, version, basis)
 }
 
 pub State is saved_state.Stored {

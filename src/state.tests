@@ -23,7 +23,7 @@ test "a ring keeps its nodes and slots" {
   turned = Head { layout: Layout { nodes: ["b", "a"], slots: 9 }, version: "v2" }
   expect not is_allowed(state => {
     // It has a new map too, so that no other rule refuses it.
-    state.push("metro", [node("b", [drop("x", :east, 1)])], "v2", :anything) catch _ {
+    _ = state.push("metro", [node("b", [drop("x", :east, 1)])], "v2", :anything) catch _ {
       panic("it fits")
     }
 
@@ -33,11 +33,11 @@ test "a ring keeps its nodes and slots" {
 
 test "a ring's version changes with its maps" {
   nodes = [node("b", [drop("x", :east, 1)])]
-  expect is_allowed(state => state.push("metro", nodes, "v2", :anything) catch _ {
+  expect is_allowed(state => _ = state.push("metro", nodes, "v2", :anything) catch _ {
     panic("it fits")
   })
 
-  expect not is_allowed(state => state.push("metro", nodes, "v1", :anything) catch _ {
+  expect not is_allowed(state => _ = state.push("metro", nodes, "v1", :anything) catch _ {
     panic("it fits")
   })
 }
@@ -55,15 +55,15 @@ test "rings with the same names for nodes and circuits are kept apart" {
   var state = with_metro()
   state.create_ring("metro2", Layout { nodes: ["a", "b"], slots: 9 }, "v1")
   nodes = [node("a", [add("x", :east, 1)]), node("b", [drop("x", :east, 1)])]
-  state.push("metro", nodes, "v2", :anything)
+  _ = state.push("metro", nodes, "v2", :anything)
   expect state.ring("metro2").nodes == [node("a", []), node("b", [])]
-  state.push("metro2", nodes, "v2", :anything)
+  _ = state.push("metro2", nodes, "v2", :anything)
   expect state.ring("metro").nodes == nodes and state.ring("metro2").nodes == nodes
 }
 
 test "a stored name that a push would now refuse doesn't stop an order, and can be released" {
   var state = with_metro()
-  state.push("metro", [node("b", [drop("x\u{85}", :east, 1)])], "v2", :anything)
+  _ = state.push("metro", [node("b", [drop("x\u{85}", :east, 1)])], "v2", :anything)
   _ = state.order("metro", [Entry { circuit: "y", from: "a", to: "b" }], "v3", :anything)
   state.release("metro", "x\u{85}", "v4", :anything)
   expect state.ring("metro").nodes
