@@ -7,7 +7,6 @@ import ./access { OnRing }
 import ./names
 import ./ordering { Entry, Span, Unbuilt }
 import ./ring { Circuit }
-import ./room
 import ./state { UnknownNode, database }
 import ./tags
 import ./traces { Wanted }
@@ -42,7 +41,7 @@ data Refusal is Json {
 fn place_order(user: OnRing, request: Request, order: Order) -> Response {
   names.check_entries(order.circuits)
   basis = tags.export_basis(request)
-  room.for_write(user.ring, :order(order.circuits.size), () => {
+  writes.with_room(user.ring, :order(order.circuits.size), () => {
     database.write(request, user.caller, (state, tx) => {
       traces = state.order(user.ring, order.circuits, tx.new_id(), basis) catch failure {
         match failure {
@@ -88,7 +87,7 @@ fn refusal(why: Unbuilt) -> Refusal {
 fn release(user: OnRing, request: Request, wanted: Wanted) -> Response {
   circuit = wanted.whole_name(request)
   basis = tags.export_basis(request)
-  room.for_write(user.ring, :release, () => database.write(request, user.caller, (state, tx) => {
+  writes.with_room(user.ring, :release, () => database.write(request, user.caller, (state, tx) => {
     state.release(user.ring, circuit, tx.new_id(), basis) catch Fault(_) {
       panic("a circuit's mappings only feed its own")
     }

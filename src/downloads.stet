@@ -7,7 +7,8 @@ import server/compression
 import server/http { Request, Stream, Version }
 import server/sheets
 import ./ring { Ring }
-import ./room
+import ./room/admission
+import ./room/register { Download }
 import ./spreadsheet
 import ./state { database }
 import ./tags
@@ -17,7 +18,7 @@ pub type Form = json | csv
 pub const rows_per_chunk = 1_000
 
 // A ring as it was at one moment, and its tag then.
-pub data Snapshot { ring: Ring, version: Version, download: room.Download }
+pub data Snapshot { ring: Ring, version: Version, download: Download }
 
 // Calls `reply`, unless the request's conditions leave nothing to send, or there's no room.
 pub fn with_snapshot(
@@ -26,15 +27,15 @@ pub fn with_snapshot(
   name: Str,
   reply: fn(edit Stream, Snapshot) fails error.Error,
 ) {
-  room.for_download(id => {
+  register.with_id(id => {
     // One read, so that the version and all of the maps are from the same moment.
     snapshot = database.read(request, state => {
       (tag, ring) = (state.head(name).version, state.ring(name))
-      Snapshot { download: room.Download(id, name, tag, ring), version: tags.of_export(tag), ring }
+      Snapshot { download: Download(id, name, tag, ring), version: tags.of_export(tag), ring }
     })
 
     if tags.instead_of_download(request, snapshot.version) is some(empty) { return out.send(empty) }
-    room.admit(snapshot.download)
+    admission.admit(snapshot.download)
     reply(edit out, snapshot)
   })
 }

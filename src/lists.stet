@@ -6,7 +6,8 @@ import ./access { OnRing }
 import ./downloads { Form, Snapshot, rows_per_chunk }
 import ./inventory { SpanRow, Tally }
 import ./ring { Ring }
-import ./room
+import ./room/admission
+import ./room/turns
 import ./spreadsheet
 
 // A list goes through the whole ring, and may sort a million names, before it sends anything.
@@ -40,8 +41,11 @@ fn spans_as_csv(user: OnRing, edit out: Stream, request: Request) {
 fn send_circuits(edit out: Stream, request: Request, name: Str, form: Form) {
   downloads.with_snapshot(edit out, request, name, (stream, snapshot) => {
     Snapshot { ring, version, download } = snapshot
-    tallies = room.for_counting(download, () => request.compute(() => inventory.circuits(ring)))
-    room.admit(download, more_bytes: tallies.size * inventory.bytes_per_tally)
+    tallies = turns.for_counting(download, () => request.compute(() => inventory.circuits(ring)))
+
+    // The tallies are kept until the download ends, and their number wasn't known when it was
+    // first admitted.
+    admission.admit(download, more_bytes: tallies.size * inventory.bytes_per_tally)
     downloads.send(edit stream, request, version, form, "{name}-circuits", add => match form {
       :json => write_circuits_json(ring, tallies, add)
       :csv => write_circuits_csv(ring, tallies, add)
@@ -88,7 +92,7 @@ fn write_circuits_csv<E>(ring: Ring, tallies: [Tally], add: fn([u8]) fails E) fa
 fn send_spans(edit out: Stream, request: Request, name: Str, form: Form) {
   downloads.with_snapshot(edit out, request, name, (stream, snapshot) => {
     Snapshot { ring, version, download } = snapshot
-    rows = room.for_counting(download, () => request.compute(() => inventory.spans(ring)))
+    rows = turns.for_counting(download, () => request.compute(() => inventory.spans(ring)))
     downloads.send(edit stream, request, version, form, "{name}-spans", add => match form {
       :json => add(json.object().put("spans", rows).finish())
       :csv => write_spans_csv(rows, add)

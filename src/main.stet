@@ -18,7 +18,7 @@ import ./lists
 import ./maps
 import ./people
 import ./rings
-import ./room
+import ./room/register
 import ./state { database }
 import ./traces
 
@@ -71,7 +71,7 @@ fn main() {
 
   // An order or a release may rewrite every map of a full ring, which is up to about 110 MiB.
   with saved_state.Store = database.open(saved_state.Options { max_change_bytes: 256 << 20 }),
-      room.Running = room.Register() {
+      register.Running = register.Register() {
     members.add_admin_from_env("ADMIN_NAME", "ADMIN_PASSWORD", database, Role.admin.rank)
     cores.each(config.core_count(port), _ => {
       http.serve(

@@ -7,7 +7,6 @@ import ./access { OnRing }
 import ./layout { Name }
 import ./names
 import ./ring { Mapping, Node, Placed }
-import ./room
 import ./state { UnknownNode, database, stored_size }
 import ./tags { Basis }
 import ./wiring { Fault, Problem }
@@ -54,7 +53,7 @@ fn push_one(
   body: Body,
   sent: Later<OneMap>,
 ) -> Response {
-  room.for_write(user.ring, :push(body.bytes.size), () => {
+  writes.with_room(user.ring, :push(body.bytes.size), () => {
     map = sent.read()
     names.check_mappings(map.mappings, "mappings")
     pushed = Node { name: node, mappings: map.mappings }
@@ -65,7 +64,7 @@ fn push_one(
 }
 
 fn push_several(user: OnRing, request: Request, body: Body, sent: Later<SeveralMaps>) -> Response {
-  room.for_write(user.ring, :push(body.bytes.size), () => {
+  writes.with_room(user.ring, :push(body.bytes.size), () => {
     maps = sent.read()
     names.check_nodes(maps.nodes)
     push(

@@ -1,3 +1,5 @@
+import tasks { Notify }
+
 fn download(version: Str, ring_bytes: Int, own: Int = 1) -> Download {
   Download { id: Notify.new(), ring: "metro", version, ring_bytes, own_bytes: own }
 }
