@@ -4,7 +4,7 @@ every download has to be refused, to be visibly cut off, or to show the whole of
 import http.client, random, re
 from collections import Counter
 from concurrent.futures import ThreadPoolExecutor
-from harness import begin_download, call, entry, log_in, order_ring, order_through_all, start
+from harness import Server, begin_download, call, drop, entry, order_ring, order_through_all
 
 NODES, CIRCUITS, SPANS = 48, 5_000, 23
 
@@ -57,11 +57,11 @@ def is_whole(reply, words):
 
 def push_drops(ring, node_count, name_size):
     """Creates a ring, and pushes 50,000 drops with names of their own to each node."""
-    def drop(at, slot):
-        return {"kind": "drop", "circuit": f"{at}-{slot}".rjust(name_size, "x"), "direction": "east", "in_slot": slot}
+    def drops(at):
+        return [drop(f"{at}-{slot}".rjust(name_size, "x"), slot) for slot in range(1, 50_001)]
 
     order_ring(ring, node_count)
-    nodes = [{"name": f"n{at}", "mappings": [drop(at, slot + 1) for slot in range(50_000)]} for at in range(node_count)]
+    nodes = [{"name": f"n{at}", "mappings": drops(at)} for at in range(node_count)]
     call("PATCH", f"/rings/{ring}/nodes", 204, {"nodes": nodes})
 
 
@@ -152,12 +152,5 @@ for scene, memory in [
     (long_lists_are_counted_during_orders, "400M"),
     (a_server_that_is_over_half_full, "400M"),
 ]:
-    server = start(STET_MEMORY=memory, DATA=scene.__name__)
-    try:
-        log_in()
+    with Server(STET_MEMORY=memory, DATA=scene.__name__):
         scene()
-        server.terminate()
-        assert server.wait(30) == 0
-    finally:
-        server.kill()
-        server.wait()

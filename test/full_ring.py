@@ -1,7 +1,7 @@
 #!/usr/bin/env python3
 """Runs the largest rings through the built server, and reads them back after a kill."""
 import csv, io, json
-from harness import call, call_for_tag, lay, log_in, start
+from harness import Server, call, call_for_tag, drop, lay
 
 QUOTA = 1_000_000
 
@@ -43,26 +43,16 @@ def load(name, node_count, slots, spans, name_size):
     return {"name": name, "slots": slots, "nodes": nodes}
 
 
-server = start()
-try:
-    log_in()
+with Server() as server:
     rings = [
         load("most-nodes", node_count=256, slots=2_048, spans=255, name_size=20),
         load("most-slots", node_count=4, slots=65_535, spans=1, name_size=50),
     ]
 
     # That ring holds exactly its quota, so one more mapping is too many.
-    spare = {"kind": "drop", "circuit": "spare", "direction": "east", "in_slot": 1}
-    one_more = {"mappings": rings[1]["nodes"][0]["mappings"] + [spare]}
+    one_more = {"mappings": rings[1]["nodes"][0]["mappings"] + [drop("spare", 1)]}
     assert b"ring_full" in call("PUT", "/rings/most-slots/nodes/n0", 409, one_more)
 
-    server.kill()
-    server.wait()
-    server = start()
+    server.crash_and_restart()
     for ring in rings:
         assert json.loads(call("GET", f"/rings/{ring['name']}/export", 200)) == ring
-
-    server.terminate()
-    assert server.wait(30) == 0
-finally:
-    server.kill()

@@ -1,23 +1,64 @@
-"""What the scripts share: starting the built server, calling it, and making large rings."""
-import gzip, http.client, json, os, random, subprocess, time, urllib.error, urllib.request
+"""What the scripts share: running the built server, calling it, and making large rings."""
+import gzip, http.client, json, os, random, subprocess, time
 
+PASSWORD = "a long password"
 token = None
 
 
-def start(**more_settings):
-    settings = dict(os.environ, ADMIN_NAME="root", ADMIN_PASSWORD="a long password", **more_settings)
-    server = subprocess.Popen([os.environ["PROGRAM"]], env=settings, stdout=subprocess.PIPE)
-    assert server.stdout.readline().startswith(b"ready")
-    return server
+class Server:
+    """Runs the server for a `with` block, with root logged in, and then expects it to stop cleanly."""
+
+    def __init__(self, **settings):
+        self.settings = dict(os.environ, ADMIN_NAME="root", ADMIN_PASSWORD=PASSWORD, **settings)
+
+    def __enter__(self):
+        self.start()
+        try:
+            log_in()
+        except BaseException:
+            self.kill()
+            raise
+        return self
+
+    def __exit__(self, failure, *_):
+        try:
+            if not failure:
+                self.process.terminate()
+                assert self.process.wait(30) == 0
+        finally:
+            self.kill()
+
+    def start(self):
+        self.process = subprocess.Popen([os.environ["PROGRAM"]], env=self.settings, stdout=subprocess.PIPE)
+        assert self.process.stdout.readline().startswith(b"ready")
+
+    def kill(self):
+        self.process.kill()
+        self.process.wait()
+
+    def crash_and_restart(self):
+        self.kill()
+        self.start()
 
 
 def log_in():
     global token
-    token = json.loads(call("POST", "/login", 200, {"name": "root", "password": "a long password"}))["token"]
+    token = json.loads(call("POST", "/login", 200, {"name": "root", "password": PASSWORD}))["token"]
+
+
+def bearer(secret):
+    return {"authorization": f"Bearer {secret}"}
 
 
 def encode(body):
     return json.dumps(body, separators=(",", ":")).encode()
+
+
+def send(method, path, data=None, headers={}):
+    """Sends a request as root, unless `headers` say otherwise. Returns the reply with its body unread."""
+    connection = http.client.HTTPConnection("127.0.0.1", int(os.environ["PORT"]), timeout=120)
+    connection.request(method, path, data, {"connection": "close", **(bearer(token) if token else {}), **headers})
+    return connection.getresponse()
 
 
 def call(method, path, status, body=None, headers={}):
@@ -25,36 +66,32 @@ def call(method, path, status, body=None, headers={}):
 
 
 def call_for_tag(method, path, status, body=None, headers={}):
-    """Returns the reply's body and its ETag."""
+    """Expects `status`, and returns the reply's body and its ETag."""
     headers = {"accept-encoding": "gzip", "content-type": "application/json", **headers}
-    if token:
-        headers.setdefault("authorization", f"Bearer {token}")
     data = body if body is None or isinstance(body, bytes) else encode(body)
-    request = urllib.request.Request(os.environ["URL"] + path, data, headers, method=method)
     began = time.monotonic()
-    try:
-        reply = urllib.request.build_opener(urllib.request.ProxyHandler({})).open(request, timeout=120)
-    except urllib.error.HTTPError as refusal:
-        reply = refusal
+    reply = send(method, path, data, headers)
     received = reply.read()
     print(f"{method} {path[:40]}: {len(data or b'')} bytes in, {len(received)} out, {time.monotonic() - began:.2f} s")
     assert reply.status == status, (reply.status, received[:300])
     if len(received) > 100_000:
-        assert reply.headers["content-encoding"] == "gzip"
+        assert reply.headers.get("content-encoding", "identity") == headers["accept-encoding"]
     return gzip.decompress(received) if reply.headers["content-encoding"] else received, reply.headers["etag"]
 
 
 def begin_download(path):
     """Returns the reply with its body unread, as on a very slow link, or None if there's no room for it."""
-    connection = http.client.HTTPConnection("127.0.0.1", int(os.environ["PORT"]), timeout=120)
-    connection.request("GET", path, headers={"authorization": f"Bearer {token}", "connection": "close"})
-    reply = connection.getresponse()
+    reply = send("GET", path)
     print(f"GET {path}: began with {reply.status}")
     if reply.status == 200:
         return reply
     assert reply.status == 503 and int(reply.headers["retry-after"]) > 0, (reply.status, reply.read())
     reply.close()
     return None
+
+
+def drop(circuit, slot, direction="east"):
+    return {"kind": "drop", "circuit": circuit, "direction": direction, "in_slot": slot}
 
 
 def entry(circuit, start, end):
@@ -89,5 +126,5 @@ def lay(node_count, slots, spans, circuits, name_size):
             nodes[at]["mappings"].append(dict(kind=kind, circuit=circuit, direction=direction, **received, out_slot=slot))
             hops.append({"from": f"n{at}", "to": f"n{ahead}", "slot": slot})
             at, received = ahead, {"in_slot": slot}
-        nodes[at]["mappings"].append(dict(kind="drop", circuit=circuit, direction=direction, **received))
+        nodes[at]["mappings"].append(drop(circuit, received["in_slot"], direction))
     return nodes, circuit, hops

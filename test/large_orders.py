@@ -1,7 +1,7 @@
 #!/usr/bin/env python3
 """Orders, lists and releases circuits on a ring of a million mappings that have the longest names."""
 import csv, io, json, random
-from harness import call, call_for_tag, log_in, start
+from harness import Server, call, call_for_tag, drop
 
 SLOTS = 65_535
 NODES = [f"{at:064}" for at in range(256)]
@@ -56,16 +56,13 @@ def expect_lists(spares, ordered):
 
 
 def push_spares(spares, nodes):
-    def drop(at, slot):
-        return {"kind": "drop", "circuit": name("spare", f"{at}-{slot}"), "direction": "east", "in_slot": slot}
-
-    maps = [{"name": NODES[at], "mappings": [drop(at, slot) for slot in spares[at]]} for at in nodes]
+    maps = [
+        {"name": NODES[at], "mappings": [drop(name("spare", f"{at}-{slot}"), slot) for slot in spares[at]]} for at in nodes
+    ]
     call("PATCH", f"{RING}/nodes", 204, {"nodes": maps})
 
 
-server = start()
-try:
-    log_in()
+with Server() as server:
     call("POST", "/rings", 201, {"name": "metro", "nodes": NODES, "slots": SLOTS})
 
     # An order of 1,000 adds 256,000 mappings, and these leave room for just that many. They're scattered, so
@@ -98,13 +95,6 @@ try:
     call("GET", f"{RING}/circuits", 304, headers={"if-none-match": tag})
     call("DELETE", f"{RING}/circuits?circuit={ordered.pop(0)}", 204, headers={"if-match": tag})
 
-    server.kill()
-    server.wait()
-    server = start()
+    server.crash_and_restart()
     assert json.loads(call("GET", f"{RING}/trace?circuit={ordered[-1]}", 200)) == traces[-1]
     expect_lists(spares, ordered)
-
-    server.terminate()
-    assert server.wait(30) == 0
-finally:
-    server.kill()

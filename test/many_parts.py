@@ -1,6 +1,6 @@
 #!/usr/bin/env python3
 """Checks that a body of millions of small parts is refused, and doesn't use up a server's 1 GB."""
-from harness import call, call_for_tag, log_in, start
+from harness import Server, call, call_for_tag
 
 RING = "/rings/metro"
 
@@ -13,9 +13,7 @@ def expect_refusal(method, path, status, around, part, count):
     call("GET", f"{RING}/export", 304, headers={"if-none-match": tag})
 
 
-server = start(STET_MEMORY="1G")
-try:
-    log_in()
+with Server(STET_MEMORY="1G"):
     call("POST", "/rings", 201, {"name": "metro", "nodes": ["a", "b"], "slots": 8})
     expect_refusal("PATCH", "nodes", 400, '{"nodes":[@]}', '{"name":"#","mappings":[]}', 4_000_000)
 
@@ -28,8 +26,3 @@ try:
     for adds, nodes, status in [(1, 1_400_000, 400), (21, 100_000, 404)]:
         node = '{"name":"#","mappings":[' + ",".join([add] * adds) + "]}"
         expect_refusal("PATCH", "nodes", status, '{"nodes":[@]}', node, nodes)
-
-    server.terminate()
-    assert server.wait(30) == 0
-finally:
-    server.kill()

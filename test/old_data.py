@@ -1,20 +1,15 @@
 #!/usr/bin/env python3
 """Starts the built server on old_data.tar.gz, which was written before nodes' maps had tags."""
 import json, pathlib, tarfile
-from harness import call, call_for_tag, log_in, start
+from harness import Server, call, call_for_tag, drop
 
 RING = "/rings/metro"
 EXPORT_TAG = 'W/"06647b799594a8e879be6680e30837e7"'
 
-
-def east(kind, circuit, **slots):
-    return dict(kind=kind, circuit=circuit, direction="east", **slots)
-
-
 # c was pushed an empty map, and d was never pushed to.
 NODES = [
-    {"name": "a", "mappings": [east("add", "bank-1", out_slot=1)]},
-    {"name": "b", "mappings": [east("drop", "bank-1", in_slot=1), east("drop", "shop-2", in_slot=2)]},
+    {"name": "a", "mappings": [{"kind": "add", "circuit": "bank-1", "direction": "east", "out_slot": 1}]},
+    {"name": "b", "mappings": [drop("bank-1", 1), drop("shop-2", 2)]},
     {"name": "c", "mappings": []},
     {"name": "d", "mappings": []},
 ]
@@ -31,9 +26,7 @@ with tarfile.open(pathlib.Path(__file__).with_name("old_data.tar.gz")) as archiv
     for member in archive:
         (data / member.name).write_bytes(archive.extractfile(member).read())
 
-server = start()
-try:
-    log_in()
+with Server():
     export, tag = call_for_tag("GET", f"{RING}/export", 200)
     assert (json.loads(export), tag) == ({"name": "metro", "slots": 63, "nodes": NODES}, EXPORT_TAG)
     assert call_for_tag("GET", f"{RING}/export.csv", 200) == (SHEET.encode(), EXPORT_TAG)
@@ -46,11 +39,6 @@ try:
         body, tag = call_for_tag("GET", path, 200)
         assert json.loads(body) == {"mappings": node["mappings"]} and tag
 
-        one_more = {"mappings": node["mappings"] + [east("drop", "spare-9", in_slot=9)]}
+        one_more = {"mappings": node["mappings"] + [drop("spare-9", 9)]}
         call("PUT", path, 204, one_more, {"if-match": tag})
         assert json.loads(call("PUT", path, 412, one_more, {"if-match": tag}))["error"] == "stale"
-
-    server.terminate()
-    assert server.wait(30) == 0
-finally:
-    server.kill()

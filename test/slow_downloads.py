@@ -1,7 +1,7 @@
 #!/usr/bin/env python3
 """Checks that slow exports of a large ring, each of another moment, don't stop its orders and releases."""
 import json
-from harness import begin_download, call, log_in, order_ring, order_through_all, start
+from harness import Server, begin_download, call, order_ring, order_through_all
 
 EXPORT = "/rings/metro/export"
 
@@ -10,9 +10,7 @@ def count_mappings(export):
     return sum(len(node["mappings"]) for node in json.loads(export)["nodes"])
 
 
-server = start(STET_MEMORY="2G")
-try:
-    log_in()
+with Server(STET_MEMORY="2G"):
     order_ring("metro", node_count=48, circuits=38_000, spans=23)
     order_ring("small", node_count=2)
     downloads = []
@@ -36,8 +34,3 @@ try:
     assert all(downloads)
     for download in downloads:
         download.close()
-
-    server.terminate()
-    assert server.wait(30) == 0
-finally:
-    server.kill()

@@ -1,17 +1,11 @@
 #!/usr/bin/env python3
 """Checks that small requests get their usual answers while orders on a large ring have the store's log rewritten."""
 import json
-from harness import call, log_in, order_ring, order_through_all, start
-
-PASSWORD = "a long password"
+from harness import PASSWORD, Server, bearer, call, drop, log_in, order_ring, order_through_all
 
 
 def make_key(ring):
     return json.loads(call("POST", f"/rings/{ring}/keys", 201, {"label": "script", "password": PASSWORD}))
-
-
-def bearer(token):
-    return {"authorization": f"Bearer {token}"}
 
 
 def expect_ended(keys):
@@ -37,15 +31,12 @@ def use_every_route(name):
         call("GET", f"{ring}/{path}?circuit=x", 200)
     call("DELETE", f"{ring}/keys/{make_key(name)['id']}", 204)
     call("PUT", f"{ring}/nodes/n0", 204, {"mappings": []})
-    drop = {"kind": "drop", "circuit": "y", "direction": "east", "in_slot": 1}
-    call("PATCH", f"{ring}/nodes", 204, {"nodes": [{"name": "n1", "mappings": [drop]}]})
+    call("PATCH", f"{ring}/nodes", 204, {"nodes": [{"name": "n1", "mappings": [drop("y", 1)]}]})
     call("DELETE", f"{ring}/circuits?circuit=y", 204)
     call("DELETE", ring, 204)
 
 
-server = start()
-try:
-    log_in()
+with Server() as server:
     order_ring("large", node_count=64, circuits=14_000, spans=63)
     order_ring("small", node_count=2)
     keys = [make_key("small") for _ in range(25)]
@@ -59,12 +50,5 @@ try:
     for number in range(6):
         use_every_route(f"name{number}")
 
-    server.kill()
-    server.wait()
-    server = start()
+    server.crash_and_restart()
     expect_ended(keys)
-
-    server.terminate()
-    assert server.wait(30) == 0
-finally:
-    server.kill()
