@@ -1,9 +1,9 @@
 #!/usr/bin/env python3
 """Has slow downloads try to fill a small server's memory in each way that they could. Every write has to succeed, and
 every download has to be refused, to be visibly cut off, or to show the whole of the moment when it began."""
-import http.client, random, re
+import http.client, os, random, re
 from collections import Counter
-from concurrent.futures import ThreadPoolExecutor
+from concurrent.futures import ProcessPoolExecutor, ThreadPoolExecutor
 from harness import Server, begin_download, call, drop, entry, order_ring, order_through_all
 
 NODES, CIRCUITS, SPANS = 48, 5_000, 23
@@ -143,7 +143,7 @@ def a_server_that_is_over_half_full():
         ring.finish()
 
 
-for scene, memory in [
+SCENES = [
     (any_download_between_any_writes, "400M"),
     (downloads_that_share_most_maps, "400M"),
     (every_ring_changes_at_once, "800M"),
@@ -151,6 +151,18 @@ for scene, memory in [
     (long_lists_of_one_moment, "400M"),
     (long_lists_are_counted_during_orders, "400M"),
     (a_server_that_is_over_half_full, "400M"),
-]:
-    with Server(STET_MEMORY=memory, DATA=scene.__name__):
-        scene()
+]
+
+
+def play(scenes, port):
+    os.environ["PORT"] = str(port)
+    for scene, memory in scenes:
+        with Server(STET_MEMORY=memory, DATA=scene.__name__):
+            scene()
+
+
+# One after another, the scenes would take over a minute, so two servers share them.
+if __name__ == "__main__":
+    first_port = int(os.environ["PORT"])
+    with ProcessPoolExecutor(2) as players:
+        list(players.map(play, [SCENES[:3], SCENES[3:]], [first_port, first_port + 1]))

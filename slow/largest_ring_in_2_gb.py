@@ -1,5 +1,6 @@
 #!/usr/bin/env python3
-"""Checks that slow exports of a large ring, each of another moment, don't stop its orders and releases."""
+"""Checks README.md's figure: with 2 GB, a ring of 900,000 mappings with the longest names takes orders and releases
+during slow exports of several of its versions."""
 import json
 from harness import Server, begin_download, call, order_ring, order_through_all
 
