@@ -335,6 +335,8 @@ fn State.push_changes(edit self, name: Str, after: Ring, version: Str, basis: Ba
   claim if succeeds { (old self).still_has(name, basis) } else { identical(self, old self) }
 
   changed = after.nodes.filter(node => node != @node(name, node.name))
+
+  // Each node's map is either the stored one, or is among those that are pushed.
   prove every at in 0..after.nodes.size {
     latest(@stored_node(name, after.nodes[at].name), changed) == after.nodes[at]
   } by {
